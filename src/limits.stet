@@ -1,0 +1,57 @@
+// What a bottle has to achieve, and which of two bottles is the better.
+import ./units { Degrees, Milliliters }
+
+pub data Measurement {
+  glass: Milliliters,
+  capacity: Milliliters,
+  // The steepest slope that it stands on. That's slow to find, so a bottle that's too small has
+  // none.
+  tilt: Degrees?,
+}
+
+// The least capacity and tilt that will do.
+pub data Limits { capacity: Milliliters, tilt: Degrees }
+
+// Later cases are better.
+pub type Verdict = too_small | tips | meets
+
+pub fn Limits.verdict(self, bottle: Measurement) -> Verdict {
+  claim (result is :meets) == @are_met_by(bottle)
+
+  if bottle.capacity < @capacity { return :too_small }
+  if bottle.tilt is some(tilt) and tilt >= @tilt { :meets } else { :tips }
+}
+
+// Of two bottles that miss the same limit, the nearer miss is preferred, so that a search can find
+// its way from a poor start. A tie goes to the holder.
+pub fn Limits.prefers(self, challenger: Measurement, holder: Measurement) -> Bool {
+  claim if @are_met_by(holder) {
+    result == (@are_met_by(challenger) and challenger.glass < holder.glass)
+  }
+
+  claim if @are_met_by(challenger) and not @are_met_by(holder) { result }
+
+  verdict = @verdict(challenger)
+  if verdict != @verdict(holder) { return Int(verdict) > Int(@verdict(holder)) }
+  match verdict {
+    :too_small => challenger.capacity > holder.capacity
+    :tips => (challenger.tilt else 0) > (holder.tilt else 0)
+    :meets => challenger.glass < holder.glass
+  }
+}
+
+pub spec fn Limits.are_met_by(self, bottle: Measurement) -> Bool {
+  bottle.capacity >= @capacity and bottle.tilt is some(tilt) and tilt >= @tilt
+}
+
+// This is why a search needn't look at a shape again: what lost once would lose to every later
+// holder.
+pub proof fn a_loser_stays_beaten(
+  limits: Limits,
+  loser: Measurement,
+  holder: Measurement,
+  successor: Measurement,
+) {
+  require not limits.prefers(loser, holder), limits.prefers(successor, holder)
+  claim not limits.prefers(loser, successor) and not limits.prefers(holder, successor)
+}
