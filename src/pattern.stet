@@ -1,0 +1,61 @@
+// The pattern of a pattern search: the shapes that differ from a center in just one dimension.
+import ./units { Length }
+
+// A size for each adjustable dimension.
+pub type Shape = List<Length>
+
+pub data Range { least: Length, most: Length } where least <= most
+
+// Direction 2n makes dimension n smaller, and direction 2n + 1 makes it larger.
+pub type Direction = Size
+
+pub data Nudge { direction: Direction, distance: Length }
+
+pub fn is_within(shape: [Length], ranges: [Range]) -> Bool {
+  shape.size == ranges.size
+    and every i in 0..shape.size { ranges[i].least <= shape[i] <= ranges[i].most }
+}
+
+// Returns how far the center can move before it leaves its range.
+pub fn room(center: [Length], ranges: [Range], direction: Direction) -> Int {
+  dimension = direction / 2
+  range = ranges[dimension]
+  if direction % 2 == 0 { center[dimension] - range.least } else { range.most - center[dimension] }
+}
+
+pub fn nudged(center: Shape, direction: Direction, distance: Length) -> Shape {
+  var shape = copy center
+  shape[direction / 2] += if direction % 2 == 0 { -distance } else { distance }
+  shape
+}
+
+// Returns a distance that leads to a shape that hasn't been tried. That's the step, or as much of
+// it as there's room for, halved as often as it has to be.
+pub fn untried_distance(
+  center: Shape,
+  ranges: [Range],
+  direction: Direction,
+  step: Length,
+  tried: Set<Shape>,
+) -> Length? {
+  require is_within(center, ranges), direction < 2 * center.size
+
+  claim if result is some(distance) {
+    distance <= step
+      and distance <= room(center, ranges, direction)
+      and not tried.has(nudged(center, direction, distance))
+  }
+
+  claim if result is none and room(center, ranges, direction) > 0 {
+    tried.has(nudged(center, direction, 1))
+  }
+
+  var distance = min(step, room(center, ranges, direction))
+  if distance == 0 { return none }
+  while tried.has(nudged(center, direction, distance)) {
+    if distance == 1 { return none }
+    distance /= 2
+  }
+
+  distance
+}
