@@ -1,0 +1,102 @@
+// The coordinator's decisions in an asynchronous pattern search. It hands out trials, and takes
+// their results back in any order. It knows nothing of threads or geometry.
+import ./limits { Limits, Measurement }
+import ./pattern { Direction, Nudge, Range, Shape, is_within, nudged }
+import ./units { Length, max_length }
+
+// A shape to measure, which is a nudge away from what was the center when it was handed out.
+pub data Trial { number: Size, shape: Shape, around: Shape, nudge: Nudge }
+
+// A shape that the search is or was centered on.
+pub data Center { trial_number: Size, shape: Shape, measurement: Measurement }
+
+pub type Search {
+  pub readonly limits: Limits,
+  ranges: List<Range>,
+  pub readonly center: Center,
+  pub readonly abandoned: List<Center> = [],
+  steps: List<Length>,  // There's one for each direction.
+  queue: List<Nudge>,
+  turn: Direction = 0,  // Directions take turns, so that frequent withdrawals starve none of them.
+  pub readonly tried: Set<Shape>,  // This includes the shapes that are still being measured.
+  running_count: Size = 0,
+  pub readonly withdrawn_count: Size = 0,
+  pub readonly late_count: Size = 0,
+}
+
+// The start counts as the first trial.
+pub fn Search.new(
+  limits: Limits,
+  ranges: [Range],
+  start: Shape,
+  measurement: Measurement,
+) -> Search {
+  require is_within(start, ranges)
+
+  steps = List.filled_by(2 * ranges.size, direction => first_step(ranges[direction / 2]))
+  var tried = Set<Shape>()
+  tried.add(start)
+  queue = plan(start, ranges, steps, tried)
+  center = Center { trial_number: 1, shape: start, measurement }
+  Search { limits, ranges: copy ranges, center, steps, queue, tried }
+}
+
+// The center is the best shape, once it meets the limits.
+pub fn Search.has_best(self) -> Bool { @limits.verdict(@center.measurement) is :meets }
+
+pub fn Search.is_finished(self) -> Bool { @queue.is_empty() and @running_count == 0 }
+
+// Returns none if every nudge of the center has been handed out. A running trial may yet move the
+// center, and so lead to more.
+pub fn Search.next_trial(edit self) -> Trial? {
+  if @queue.is_empty() { return none }
+  nudge = @queue.remove(@queue.find_where(queued => queued.direction >= @turn) else 0)
+  shape = nudged(@center.shape, nudge.direction, nudge.distance)
+  @tried.add(shape)
+  @turn = nudge.direction + 1
+  @running_count += 1
+
+  // Shorter steps are queued before the longer ones have failed, so that nobody waits for those.
+  if @queue.is_empty() { @queue = plan(@center.shape, @ranges, @steps, @tried) }
+
+  Trial { number: @tried.size, shape, around: @center.shape, nudge }
+}
+
+// Call this once for each trial that was handed out.
+pub fn Search.record(edit self, trial: Trial, measurement: Measurement) {
+  is_late = trial.around != @center.shape
+  @running_count -= 1
+  if is_late { @late_count += 1 }
+
+  if @limits.prefers(measurement, @center.measurement) {
+    winner = Center { trial_number: trial.number, shape: trial.shape, measurement }
+    @abandoned.push(replace(edit @center, winner))
+    grow_steps(edit @steps, trial.nudge)
+    @withdrawn_count += @queue.size
+    @queue = plan(@center.shape, @ranges, @steps, @tried)
+  } else if not is_late {
+    edit step = @steps[trial.nudge.direction]
+    step = min(step, max(trial.nudge.distance / 2, 1))
+  }
+}
+
+fn first_step(range: Range) -> Length { max((range.most - range.least) / 4, 1) }
+
+// What failed around the old center may succeed around the new one, so every step is restored to
+// at least the one that won. The winner's is doubled, so that a long way down takes few moves.
+fn grow_steps(edit steps: [Length], winner: Nudge) {
+  for edit step in steps { step = max(step, winner.distance) }
+  steps[winner.direction] = max(steps[winner.direction], min(2 * winner.distance, max_length))
+}
+
+// Returns a nudge for each direction that still leads to a new shape.
+fn plan(center: Shape, ranges: [Range], steps: [Length], tried: Set<Shape>) -> List<Nudge> {
+  var nudges = List<Nudge>()
+  for direction, step in steps {
+    if pattern.untried_distance(center, ranges, direction, step, tried) is some(distance) {
+      nudges.push(Nudge { direction, distance })
+    }
+  }
+
+  nudges
+}

@@ -1,0 +1,76 @@
+import ./units { Milliliters }
+
+const wanted = Limits { capacity: 50, tilt: 20 }
+const two_ranges = [Range { least: 100, most: 180 }, Range { least: 100, most: 180 }]
+
+fn sound(glass: Milliliters) -> Measurement { Measurement { glass, capacity: 50, tilt: 20 } }
+
+fn new_search() -> Search { Search(wanted, two_ranges, [140, 140], sound(30)) }
+
+fn hand_out(edit search: Search) -> Trial { search.next_trial() else panic("there's a trial") }
+
+test "each direction is tried at a quarter of its range, and then at half of that" {
+  var search = new_search()
+  for expected in [[120, 140], [160, 140], [140, 120], [140, 160], [130, 140], [150, 140]] {
+    expect hand_out(edit search).shape == expected
+  }
+}
+
+test "a tie, more glass or a missed limit halves one step and keeps the best shape" {
+  var search = new_search()
+  failure = each(
+    sound(30),
+    sound(31),
+    Measurement { glass: 1, capacity: 49.999, tilt: none },
+    Measurement { glass: 1, capacity: 50, tilt: 19.99 },
+  )
+  trial = hand_out(edit search)
+  search.record(trial, failure)
+  expect search.center.shape == [140, 140] and search.steps == [10, 20, 20, 20]
+}
+
+test "a success moves the center at once, and withdraws the queue" {
+  var search = new_search()
+  trial = hand_out(edit search)
+  search.record(trial, sound(29))
+  expect search.center == Center { trial_number: 2, shape: [120, 140], measurement: sound(29) }
+  expect search.withdrawn_count == 3 and search.steps == [40, 20, 20, 20]
+  expect hand_out(edit search).shape == [130, 140]  // A whole step would lead back to the start.
+  expect hand_out(edit search).shape == [120, 120]
+}
+
+test "a late result has to beat the current best, and shrinks no step" {
+  var search = new_search()
+  slow = hand_out(edit search)
+  quick = hand_out(edit search)
+  search.record(quick, sound(20))
+
+  (glass, shape, steps) = each(
+    (Milliliters(25), [160, 140], [20, 40, 20, 20]),
+    (Milliliters(15), [120, 140], [40, 40, 20, 20]),
+  )
+  search.record(slow, sound(glass))
+  expect search.center.shape == shape and search.steps == steps and search.late_count == 1
+}
+
+test "a shape that's still running isn't handed out again around a new center" {
+  var search = new_search()
+  trials = List.filled_by(5, _ => hand_out(edit search))
+  expect trials[0].shape == [120, 140] and trials[4].shape == [130, 140]
+  search.record(trials[4], sound(29))
+  while search.next_trial() is some(trial) { expect trial.shape != [120, 140] }
+  expect not search.is_finished()
+}
+
+test "a start that misses a limit isn't the best shape" {
+  var search = Search(wanted, two_ranges, [140, 140], Measurement { ..sound(1), tilt: 5 })
+  expect not search.has_best()
+  trial = hand_out(edit search)
+  search.record(trial, sound(90))
+  expect search.has_best()
+}
+
+test "a search with nothing to adjust is finished at once" {
+  expect Search(wanted, [], [], sound(1)).is_finished()
+  expect Search(wanted, [Range { least: 7, most: 7 }], [7], sound(1)).is_finished()
+}
