@@ -1,7 +1,7 @@
 // The coordinator's decisions in an asynchronous pattern search. It hands out trials, and takes
 // their results back in any order. It knows nothing of threads or geometry.
 import ./limits { Limits, Measurement }
-import ./pattern { Direction, Nudge, Range, Shape, is_within, nudged }
+import ./pattern { Direction, Nudge, Range, Shape, is_within, nudged, room }
 import ./units { Length, max_length }
 
 // A shape to measure, which is a nudge away from what was the center when it was handed out.
@@ -23,6 +23,21 @@ pub type Search {
   pub readonly withdrawn_count: Size = 0,
   pub readonly late_count: Size = 0,
 }
+  claim is_within(@center.shape, @ranges) and @steps.size == 2 * @ranges.size
+  claim is_fresh(@queue, @center.shape, @ranges, @tried)
+  claim if @queue.is_empty() { is_surrounded(@center.shape, @ranges, @tried) }
+
+  // The best shape is replaced only by one that meets every limit and uses less glass.
+  claim every method {
+    if @limits.are_met_by(old @center.measurement) and @center != old @center {
+      @limits.are_met_by(@center.measurement)
+        and @center.measurement.glass < old @center.measurement.glass
+    }
+  }
+  claim every method { @limits == old @limits and @ranges == old @ranges }
+  claim every method {
+    every shape in old @tried { @tried.has(shape) }
+  }
 
 // The start counts as the first trial.
 pub fn Search.new(
@@ -32,6 +47,7 @@ pub fn Search.new(
   measurement: Measurement,
 ) -> Search {
   require is_within(start, ranges)
+  claim result.tried.has(start)
 
   steps = List.filled_by(2 * ranges.size, direction => first_step(ranges[direction / 2]))
   var tried = Set<Shape>()
@@ -42,13 +58,32 @@ pub fn Search.new(
 }
 
 // The center is the best shape, once it meets the limits.
-pub fn Search.has_best(self) -> Bool { @limits.verdict(@center.measurement) is :meets }
+pub fn Search.has_best(self) -> Bool {
+  claim result == @limits.are_met_by(@center.measurement)
+
+  @limits.verdict(@center.measurement) is :meets
+}
 
 pub fn Search.is_finished(self) -> Bool { @queue.is_empty() and @running_count == 0 }
 
 // Returns none if every nudge of the center has been handed out. A running trial may yet move the
 // center, and so lead to more.
 pub fn Search.next_trial(edit self) -> Trial? {
+  // No shape is handed out twice.
+  claim if result is some(trial) {
+    not (old @tried).has(trial.shape) and @tried.has(trial.shape)
+  }
+
+  // No trial is outdated when it starts, or leaves the designer's ranges.
+  claim if result is some(trial) {
+    trial.around == @center.shape
+      and trial.shape == nudged(@center.shape, trial.nudge.direction, trial.nudge.distance)
+      and is_within(trial.shape, @ranges)
+  }
+
+  claim if result is none { is_surrounded(@center.shape, @ranges, @tried) }
+  claim @center == old @center and @steps == old @steps
+
   if @queue.is_empty() { return none }
   nudge = @queue.remove(@queue.find_where(queued => queued.direction >= @turn) else 0)
   shape = nudged(@center.shape, nudge.direction, nudge.distance)
@@ -64,6 +99,20 @@ pub fn Search.next_trial(edit self) -> Trial? {
 
 // Call this once for each trial that was handed out.
 pub fn Search.record(edit self, trial: Trial, measurement: Measurement) {
+  require is_within(trial.shape, @ranges)
+
+  // A better shape is taken at once, and nothing else is.
+  claim if @limits.prefers(measurement, old @center.measurement) {
+    @center.shape == trial.shape and @center.measurement == measurement
+  } else {
+    @center == old @center
+  }
+
+  // A result from around an abandoned shape never shrinks a step.
+  claim if trial.around != old @center.shape {
+    every direction, step in @steps { step >= (old @steps)[direction] }
+  }
+
   is_late = trial.around != @center.shape
   @running_count -= 1
   if is_late { @late_count += 1 }
@@ -85,12 +134,18 @@ fn first_step(range: Range) -> Length { max((range.most - range.least) / 4, 1) }
 // What failed around the old center may succeed around the new one, so every step is restored to
 // at least the one that won. The winner's is doubled, so that a long way down takes few moves.
 fn grow_steps(edit steps: [Length], winner: Nudge) {
+  claim every direction, step in steps { step >= (old steps)[direction] }
+
   for edit step in steps { step = max(step, winner.distance) }
   steps[winner.direction] = max(steps[winner.direction], min(2 * winner.distance, max_length))
 }
 
 // Returns a nudge for each direction that still leads to a new shape.
 fn plan(center: Shape, ranges: [Range], steps: [Length], tried: Set<Shape>) -> List<Nudge> {
+  require is_within(center, ranges), steps.size == 2 * ranges.size
+  claim is_fresh(result, center, ranges, tried)
+  claim if result.is_empty() { is_surrounded(center, ranges, tried) }
+
   var nudges = List<Nudge>()
   for direction, step in steps {
     if pattern.untried_distance(center, ranges, direction, step, tried) is some(distance) {
@@ -99,4 +154,23 @@ fn plan(center: Shape, ranges: [Range], steps: [Length], tried: Set<Shape>) -> L
   }
 
   nudges
+}
+
+// Each nudge leads to a new shape within the ranges, and no two go the same way.
+spec fn is_fresh(queue: [Nudge], center: Shape, ranges: [Range], tried: Set<Shape>) -> Bool {
+  (every nudge in queue {
+    nudge.direction < 2 * ranges.size
+      and nudge.distance <= room(center, ranges, nudge.direction)
+      and not tried.has(nudged(center, nudge.direction, nudge.distance))
+  })
+    and every j in 0..queue.size {
+      every i in 0..j { queue[i].direction < queue[j].direction }
+    }
+}
+
+// Every shape that's a hundredth of a millimeter from the center has been tried.
+pub spec fn is_surrounded(center: Shape, ranges: [Range], tried: Set<Shape>) -> Bool {
+  every direction in 0..2 * ranges.size {
+    if room(center, ranges, direction) > 0 { tried.has(nudged(center, direction, 1)) }
+  }
 }
