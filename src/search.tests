@@ -1,4 +1,7 @@
-import ./units { Milliliters }
+import random
+import ./units { Degrees, Milliliters }
+
+type Workers = Int where 1 <= it <= 12
 
 const wanted = Limits { capacity: 50, tilt: 20 }
 const two_ranges = [Range { least: 100, most: 180 }, Range { least: 100, most: 180 }]
@@ -73,4 +76,40 @@ test "a start that misses a limit isn't the best shape" {
 test "a search with nothing to adjust is finished at once" {
   expect Search(wanted, [], [], sound(1)).is_finished()
   expect Search(wanted, [Range { least: 7, most: 7 }], [7], sound(1)).is_finished()
+}
+
+// A rough landscape, with many ties and many shapes that miss a limit.
+fn rough(shape: Shape, seed: u8) -> Measurement {
+  var rng = random.new(u64(seed) * 1_000_000 + u64(shape[0] * 1000 + shape[1]))
+  Measurement {
+    glass: Milliliters((shape[0] + shape[1]) / 4 + rng.below(4)),
+    capacity: Milliliters(48 + rng.below(8)),
+    tilt: Degrees(18 + rng.below(8)),
+  }
+}
+
+// Each pick chooses which of the running trials ends next. After the last, the oldest does.
+test "in any order of results, it ends on the least glass that met the limits" (
+  seed: u8,
+  workers: Workers,
+  picks: List<u8>,
+) {
+  start: Shape = [140, 140]
+  var search = Search(wanted, two_ranges, start, rough(start, seed))
+  var running = List<Trial>(), measured: List<Shape> = [start]
+  while not search.is_finished() {
+    while running.size < workers and search.next_trial() is some(trial) { running.push(trial) }
+    ended = running.remove(Int(picks.get(measured.size - 1) else 0) % running.size)
+    expect not measured.has(ended.shape)
+    measured.push(ended.shape)
+    search.record(ended, rough(ended.shape, seed))
+  }
+
+  acceptable = measured
+    .map(shape => rough(shape, seed))
+    .filter(bottle => bottle.capacity >= 50 and bottle.tilt is some(tilt) and tilt >= 20)
+  best: Milliliters? = if search.has_best() { search.center.measurement.glass } else { none }
+  expect best == acceptable.map(bottle => bottle.glass).min()
+  expect search.center.measurement == rough(search.center.shape, seed)
+  expect running.is_empty() and search.tried.size == measured.size
 }
