@@ -1,0 +1,49 @@
+// Runs a search on several threads.
+//
+// The coordinator is one value behind a lock, and has no thread of its own. A worker holds the lock
+// only to take a trial or to hand in a result, which is acted on there and then.
+import cores
+import tasks
+import ./limits { Measurement }
+import ./pattern { Shape }
+import ./search { Search, Trial }
+
+// The runtime starts no more threads than this.
+pub type WorkerCount = Int where 1 <= it <= 256
+
+const result_recorded = tasks.Notify.new()
+
+locked port Coordinator = SharedSearch { next_job, record, search_so_far }
+
+type SharedSearch { search: Search }
+
+type Job = measure(Trial) | stop
+
+// Returns none if the worker has to wait for another's result.
+fn SharedSearch.next_job(edit self) -> Job? {
+  if @search.is_finished() { :stop } else { :measure(try @search.next_trial()) }
+}
+
+fn SharedSearch.record(edit self, trial: Trial, measurement: Measurement) {
+  @search.record(trial, measurement)
+  result_recorded.wake_all()
+}
+
+fn SharedSearch.search_so_far(self) -> Search { @search }
+
+// Returns the search once it has finished. Only main's own task can call this.
+pub fn run(
+  take search: Search,
+  count: WorkerCount,
+  measure: concurrent fn(Shape) -> Measurement,
+) -> Search {
+  with Coordinator = SharedSearch { search } {
+    cores.each(count, _ => {
+      while result_recorded.wait_for_item(() => Coordinator.next_job()) is :ok(:measure(trial)) {
+        Coordinator.record(trial, measure(trial.shape))
+      }
+    })
+
+    Coordinator.search_so_far()
+  }
+}

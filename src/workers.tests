@@ -1,0 +1,73 @@
+import sim
+import ./limits { Limits }
+import ./pattern { Range }
+import ./units { Milliliters }
+
+const start: Shape = [20, 20]
+
+// Its lowest point is [13, 26].
+fn valley(shape: Shape) -> Measurement {
+  glass = Milliliters((shape[0] - 13).abs() + (shape[1] - 26).abs())
+  Measurement { glass, capacity: 50, tilt: 20 }
+}
+
+fn new_search() -> Search {
+  range = Range { least: 1, most: 65 }
+  Search(Limits { capacity: 50, tilt: 20 }, [range, range], start, valley(start))
+}
+
+locked port Measured = Logbook { add, count }
+
+type Logbook { shapes: Set<Shape> = Set() }
+
+fn Logbook.add(edit self, shape: Shape) -> Bool { @shapes.add(shape) }
+
+fn Logbook.count(self) -> Int { @shapes.size }
+
+test "racing workers find the lowest point, and measure no shape twice" with Measured = Logbook {} {
+  count = each(1, 3, 8)
+  search = simulate(only: [], () => run(new_search(), count, shape => {
+    expect Measured.add(shape) and shape != start
+    _ = tasks.sleep(if shape[0] % 3 == 0 { 1s } else { 1ms })
+    valley(shape)
+  }))
+
+  expect search.is_finished() and search.center.shape == [13, 26]
+  expect Measured.count() + 1 == search.tried.size
+}
+
+test "the others finish the search while one worker is stuck on the first trial" {
+  sim.set_max_delay(0ms)
+  began = Clock.monotonic()
+  search = run(new_search(), 3, shape => {
+    expect Clock.monotonic() - began < 1m
+    _ = tasks.sleep(if shape == [4, 20] { 1h } else { 1s })
+    valley(shape)
+  })
+
+  expect Clock.monotonic() - began == 1h and search.center.shape == [13, 26]
+}
+
+test "there's work for more workers than there are directions" {
+  sim.set_max_delay(0ms)
+  began = Clock.monotonic()
+  search = run(new_search(), 10, _ => {
+    _ = tasks.sleep(1s)
+    valley(start)
+  })
+
+  // Four directions each fail at 16, 8, 4, 2 and 1, which is two trials for each worker.
+  expect search.tried.size == 21 and Clock.monotonic() - began == 2s
+}
+
+test "workers that ran out of trials all start again when the center moves" {
+  sim.set_max_delay(0ms)
+  began = Clock.monotonic()
+  search = run(new_search(), 30, shape => {
+    is_winner = shape == [20, 28]
+    _ = tasks.sleep(if is_winner { 10s } else { 1s })
+    valley(if is_winner { shape } else { start })
+  })
+
+  expect search.center.shape == [20, 28] and Clock.monotonic() - began == 11s
+}
