@@ -1,0 +1,74 @@
+import ./outline { Curve, Section }
+
+fn bottle(wall: Length, base: Length, foot: Length, sections: [(Curve, Length, Length)]) -> Slices {
+  Slices(Outline {
+    wall,
+    base,
+    foot,
+    sections: sections.map(((curve, height, diameter)) => Section { curve, height, diameter }),
+  })
+}
+
+fn is_near(found: F64, exact: F64) -> Bool { (found - exact).abs() <= 1e-5 * exact }
+
+fn ball(radius: F64) -> F64 { 4.0 / 3.0 * pi * radius.powi(3) }
+
+test "a cylinder" {
+  slices = bottle(200, 500, 4000, [(:straight, 3000, 4000)])
+  expect is_near(slices.capacity(), pi * 1800.0 * 1800.0 * 2500.0)
+  expect is_near(slices.glass(), pi * (2000.0 * 2000.0 * 3000.0 - 1800.0 * 1800.0 * 2500.0))
+}
+
+test "solid shapes have their textbook volumes" {
+  cylinder = pi * 1000.0.powi(3)
+
+  // By Pappus's theorem, for a quarter circle that's turned around the cylinder.
+  rounded = cylinder + pi * cylinder / 2.0 + ball(1000.0) / 2.0
+  expect is_near(bottle(1, 1000, 2000, [(:bowl, 1000, 4000)]).glass(), rounded)
+  expect is_near(bottle(1, 1000, 4000, [(:dome, 1000, 2000)]).glass(), rounded)
+  expect is_near(bottle(1, 1000, 2000, [(:straight, 1000, 4000)]).glass(), cylinder * 7.0 / 3.0)
+  expect is_near(bottle(1, 9999, 2000, [(:ogee, 1000, 4000)]).glass(), cylinder * 83.0 / 35.0)
+}
+
+test "a sloping wall is measured square to its surface" {
+  slices = bottle(200, 1, 2000, [(:straight, 2000, 5000)])  // Its side is 3 across for 4 up.
+  expect is_near(slices.outer[1000] - slices.inner[1000], 250.0)
+}
+
+test "a flat shoulder is as thick as the wall" {
+  slices =
+    bottle(200, 1, 4000, [(:straight, 1000, 4000), (:straight, 1, 1000), (:straight, 500, 1000)])
+  expect slices.inner[799] == 1800.0 and slices.inner[801] <= 500.0
+}
+
+test "room below a closed waist doesn't count" {
+  slices = bottle(200, 1, 4000, [(:straight, 1000, 300), (:straight, 1000, 4000)])
+  expect slices.inner[..1000].all(radius => radius == 0.0) and slices.inner[1500] > 0.0
+  expect bottle(200, 1, 4000, [(:straight, 1000, 300)]).capacity() == 0.0
+}
+
+fn plain_inset(outer: [F64], wall: Int) -> List<F64> {
+  List.filled_by(outer.size, i => {
+    var least = F64.infinity()
+    for j, radius in outer {
+      if (j - i).abs() <= wall {
+        least = min(least, radius - F64(wall * wall - (j - i) * (j - i)).sqrt())
+      }
+    }
+
+    least
+  })
+}
+
+type Small = Int where 1 <= it <= 60
+
+test "the inset is the plain version's, on smooth and jagged outlines" (
+  wall: Small,
+  parts: List<(Curve, Small, Small)>,
+) {
+  sections = parts.first_items(6)
+    .map(((curve, height, diameter)) => Section { curve, height, diameter: 4 * diameter })
+  outer = Outline { wall, base: 1, foot: 100, sections }.radii()
+  expected = plain_inset(outer, wall)
+  for i, radius in inset(outer, wall) { expect (radius - expected[i]).abs() < 1e-9 }
+}
