@@ -1,5 +1,5 @@
 // What a bottle has to achieve, and which of two bottles is the better.
-import ./units { Degrees, Milliliters }
+import ./units { Degrees, Length, Milliliters }
 
 pub data Measurement {
   glass: Milliliters,
@@ -7,6 +7,8 @@ pub data Measurement {
   // The steepest slope that it stands on. That's slow to find, so a bottle that's too small has
   // none.
   tilt: Degrees?,
+  // The size that was given to the design's fitted dimension, if it has one.
+  fitted: Length? = none,
 }
 
 // The least capacity and tilt that will do.

@@ -1,0 +1,48 @@
+// A worker's job: to measure one trial shape.
+import ./crossing
+import ./design { Design, Dimension }
+import ./limits { Measurement }
+import ./pattern { Shape }
+import ./slices { Slices }
+import ./tipping
+import ./units { Degrees, Length, Milliliters }
+
+// Slices measure volume in cubes with a side of a hundredth of a millimeter.
+const cubes_per_cubic_millimeter = 1e6
+
+pub fn measure(design: Design, shape: Shape) -> Measurement {
+  (fitted, slices) = fit(design, shape)
+  capacity = rounded_down(slices.capacity())
+  tilt: Degrees? = if capacity < design.limits.capacity {
+    none
+  } else {
+    tipping.steepest_slope(slices, F64(design.volume.units) * cubes_per_cubic_millimeter)
+  }
+
+  Measurement { glass: rounded_down(slices.glass()), capacity, tilt, fitted }
+}
+
+// Slices the shape with its fitted dimension at the least size that holds enough, or else its most.
+fn fit(design: Design, shape: Shape) -> (Length?, Slices) {
+  Dimension { start, range, .. } =
+    design.fitted else return (none, Slices(design.outline(shape, none)))
+
+  var chosen: (Length?, Slices)? = none
+  _ = crossing.find(range.least, range.most, start, size => {
+    slices = Slices(design.outline(shape, size))
+    excess = slices.capacity() / cubes_per_cubic_millimeter - F64(design.limits.capacity.units)
+
+    // After a size that holds enough, only smaller ones are tried.
+    if excess >= 0.0 or size == range.most { chosen = (size, slices) }
+    excess
+  })
+
+  chosen else panic("the largest size is tried unless a smaller one holds enough")
+}
+
+fn rounded_down(cubes: F64) -> Milliliters {
+  cubic_millimeters = (cubes / cubes_per_cubic_millimeter).floor()
+  Milliliters.units(
+    cubic_millimeters.to_int() else panic("a bottle that fits in memory has a volume that fits")
+  )
+}
