@@ -1,0 +1,63 @@
+import ./outline { Outline, Section }
+
+const flask: Str = embed "../designs/flask.txt"
+
+test "the flask" {
+  design = parse(each(flask, "\u{feff}" + flask.replace("\n", "\r\n").replace(" ", " \t")))
+  expect design.volume == 50 and design.limits == Limits { capacity: 53, tilt: 25 }
+  expect design.start() == [3400, 4000, 4000, 800, 800]
+  expect design.ranges()[0] == Range { least: 1600, most: 4400 }
+  expect design.outline([1, 2, 3, 4, 5], 6) == Outline {
+    wall: 250,
+    base: 600,
+    foot: 1,
+    sections: [
+      Section { curve: :bowl, height: 4, diameter: 2 },
+      Section { curve: :straight, height: 6, diameter: 3 },
+      Section { curve: :dome, height: 5, diameter: 1500 },
+      Section { curve: :straight, height: 1200, diameter: 1500 },
+    ],
+  }
+}
+
+test "a length reads back as it's printed" (length: Length) {
+  expect read_length("{millimeters(length)}") == length
+}
+
+// Returns what's said of the flask after an edit.
+fn complaint(before: Str, after: Str) -> Text {
+  _ = parse(flask.replace(before, after)) catch mistake { return "{mistake}" }
+  "accepted"
+}
+
+test complaint {
+  "wall 2.5", "wall 2.505"    => "line 13: `2.505` isn't a length in whole hundredths of a millimeter"
+  "wall 2.5", "wall 0"        => "line 13: a length has to be from 0.01 to 10000.00 mm"
+  "wall 2.5", "wall 10000.01" => "line 13: a length has to be from 0.01 to 10000.00 mm"
+  "wall 2.5", "wall thin"     => "line 13: `thin` isn't declared above"
+  "wall 2.5", "wall body"     => "line 13: a thickness can't be fitted, since more of it holds less"
+  "wall 2.5", "wall"          => "line 13: expected `wall LENGTH`"
+  "wall 2.5", "cork 2.5"      => "line 13: a line can't begin with `cork`"
+  "wall 2.5", ""              => "there's no `wall` line"
+  "wall 2.5", "base 2.5"      => "line 14: there can be only one `base` line"
+  "volume 50", "volume 0"     => "line 2: expected at least 0.001 ml, to at most three places"
+  "space 3", "space -1"       => "line 3: expected at least 0.000 ml, to at most three places"
+  "headspace 3", ""           => "accepted"
+  "tilt 25", "tilt 90"        => "line 4: expected from 0 to 89.99 degrees, to at most two places"
+  "sole 34", "sole 45"        => "line 6: `sole` starts outside its range"
+  "16 to 44", "44 to 16"      => "line 6: `sole` starts outside its range"
+  "16 to 44", "16"            => "line 6: expected `adjust NAME START from LEAST to MOST`"
+  "sole 34", "5 34"           => "line 6: a name has to begin with a letter from a to z"
+  "belly 40", "sole 40"       => "line 7: `sole` is declared twice"
+  "adjust heel", "fit heel"   => "line 11: there can be only one `fit` line"
+  "foot sole", "foot 30"      => "the outline doesn't use `sole`"
+  "heel belly", "heel"        => "line 18: expected `bowl HEIGHT DIAMETER`"
+}
+
+test "an outline needs a section, and a volume that can be added up" {
+  expect parse("volume 5") fails Mistake { message: "the outline has no sections", .. }
+  expect parse("volume 9000000000000000\nheadspace 9000000000000000") fails Mistake {
+    message: "the volume is too large",
+    ..,
+  }
+}
