@@ -5,21 +5,22 @@ import ./limits { Measurement }
 import ./pattern { Shape }
 import ./slices { Slices }
 import ./tipping
-import ./units { Degrees, Length, Milliliters }
+import ./units { CubicMillimeters, Degrees, Length, Milliliters }
 
 // Slices measure volume in cubes with a side of a hundredth of a millimeter.
 const cubes_per_cubic_millimeter = 1e6
 
 pub fn measure(design: Design, shape: Shape) -> Measurement {
   (fitted, slices) = fit(design, shape)
-  capacity = rounded_down(slices.capacity())
+  glass = CubicMillimeters.units(rounded_down(100.0 * slices.glass() / cubes_per_cubic_millimeter))
+  capacity = Milliliters.units(rounded_down(slices.capacity() / cubes_per_cubic_millimeter))
   tilt: Degrees? = if capacity < design.limits.capacity {
     none
   } else {
     tipping.steepest_slope(slices, F64(design.volume.units) * cubes_per_cubic_millimeter)
   }
 
-  Measurement { glass: rounded_down(slices.glass()), capacity, tilt, fitted }
+  Measurement { glass, capacity, tilt, fitted }
 }
 
 // Slices the shape with its fitted dimension at the least size that holds enough, or else its most.
@@ -40,9 +41,6 @@ fn fit(design: Design, shape: Shape) -> (Length?, Slices) {
   chosen else panic("the largest size is tried unless a smaller one holds enough")
 }
 
-fn rounded_down(cubes: F64) -> Milliliters {
-  cubic_millimeters = (cubes / cubes_per_cubic_millimeter).floor()
-  Milliliters.units(
-    cubic_millimeters.to_int() else panic("a bottle that fits in memory has a volume that fits")
-  )
+fn rounded_down(volume: F64) -> Int {
+  volume.floor().to_int() else panic("a bottle that fits in memory has a volume that fits an Int")
 }

@@ -1,8 +1,8 @@
 // What a bottle has to achieve, and which of two bottles is the better.
-import ./units { Degrees, Length, Milliliters }
+import ./units { CubicMillimeters, Degrees, Length, Milliliters }
 
 pub data Measurement {
-  glass: Milliliters,
+  glass: CubicMillimeters,
   capacity: Milliliters,
   // The steepest slope that it stands on. That's slow to find, so a bottle that's too small has
   // none.

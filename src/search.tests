@@ -1,12 +1,12 @@
 import random
-import ./units { Degrees, Milliliters }
+import ./units { CubicMillimeters, Degrees, Milliliters }
 
 type Workers = Int where 1 <= it <= 12
 
 const wanted = Limits { capacity: 50, tilt: 20 }
 const two_ranges = [Range { least: 100, most: 180 }, Range { least: 100, most: 180 }]
 
-fn sound(glass: Milliliters) -> Measurement { Measurement { glass, capacity: 50, tilt: 20 } }
+fn sound(glass: CubicMillimeters) -> Measurement { Measurement { glass, capacity: 50, tilt: 20 } }
 
 fn new_search() -> Search { Search(wanted, two_ranges, [140, 140], sound(30)) }
 
@@ -49,8 +49,8 @@ test "a late result has to beat the current best, and shrinks no step" {
   search.record(quick, sound(20))
 
   (glass, shape, steps) = each(
-    (Milliliters(25), [160, 140], [20, 40, 20, 20]),
-    (Milliliters(15), [120, 140], [40, 40, 20, 20]),
+    (CubicMillimeters(25), [160, 140], [20, 40, 20, 20]),
+    (CubicMillimeters(15), [120, 140], [40, 40, 20, 20]),
   )
   search.record(slow, sound(glass))
   expect search.center.shape == shape and search.steps == steps and search.late_count == 1
@@ -82,7 +82,7 @@ test "a search with nothing to adjust is finished at once" {
 fn rough(shape: Shape, seed: u8) -> Measurement {
   var rng = random.new(u64(seed) * 1_000_000 + u64(shape[0] * 1000 + shape[1]))
   Measurement {
-    glass: Milliliters((shape[0] + shape[1]) / 4 + rng.below(4)),
+    glass: CubicMillimeters((shape[0] + shape[1]) / 4 + rng.below(4)),
     capacity: Milliliters(48 + rng.below(8)),
     tilt: Degrees(18 + rng.below(8)),
   }
@@ -108,7 +108,7 @@ test "in any order of results, it ends on the least glass that met the limits" (
   acceptable = measured
     .map(shape => rough(shape, seed))
     .filter(bottle => bottle.capacity >= 50 and bottle.tilt is some(tilt) and tilt >= 20)
-  best: Milliliters? = if search.has_best() { search.center.measurement.glass } else { none }
+  best: CubicMillimeters? = if search.has_best() { search.center.measurement.glass } else { none }
   expect best == acceptable.map(bottle => bottle.glass).min()
   expect search.center.measurement == rough(search.center.shape, seed)
   expect running.is_empty() and search.tried.size == measured.size

@@ -11,6 +11,9 @@ pub type Millimeters = Decimal(2)
 // Its unit is a cubic millimeter.
 pub type Milliliters = Decimal(3)
 
+// Glass is counted this finely so that even the shortest nudge changes the score.
+pub type CubicMillimeters = Decimal(2)
+
 pub type Degrees = Decimal(2)
 
 pub fn millimeters(length: Length) -> Millimeters { Millimeters.units(length) }

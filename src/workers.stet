@@ -9,7 +9,9 @@ import ./pattern { Shape }
 import ./search { Search, Trial }
 
 // The runtime starts no more threads than this.
-pub type WorkerCount = Int where 1 <= it <= 256
+pub const max_workers = 256
+
+pub type WorkerCount = Int where 1 <= it <= max_workers
 
 const result_recorded = tasks.Notify.new()
 

@@ -1,13 +1,13 @@
 import sim
 import ./limits { Limits }
 import ./pattern { Range }
-import ./units { Milliliters }
+import ./units { CubicMillimeters }
 
 const start: Shape = [20, 20]
 
 // Its lowest point is [13, 26].
 fn valley(shape: Shape) -> Measurement {
-  glass = Milliliters((shape[0] - 13).abs() + (shape[1] - 26).abs())
+  glass = CubicMillimeters((shape[0] - 13).abs() + (shape[1] - 26).abs())
   Measurement { glass, capacity: 50, tilt: 20 }
 }
 

@@ -1,0 +1,96 @@
+// What's printed when a search has finished.
+import unicode { Align }
+import ./design { Design }
+import ./limits { Verdict }
+import ./outline { Outline }
+import ./search { Center, Search }
+import ./tipping { glass_density }
+import ./units { millimeters }
+
+pub fn text(design: Design, search: Search) -> Text {
+  ending = if search.has_best() {
+    best(design, search.center)
+  } else {
+    nearest_miss(design, search.center)
+  }
+
+  [history(design, search), counts(search), ending].join("\n")
+}
+
+fn history(design: Design, search: Search) -> Text {
+  var heading: List<Text> = ["trial"]
+  for dimension in design.adjustable { heading.push(dimension.name) }
+  if design.fitted is some(dimension) { heading.push(dimension.name) }
+  heading.append(["holds ml", "tilt", "glass mm³"])
+
+  var rows: List<List<Text>> = [heading]
+  for center in search.abandoned { rows.push(history_row(design, center)) }
+  rows.push(history_row(design, search.center))
+  "History\n" + unicode.format_table(rows, List.filled(heading.size, Align.right))
+}
+
+fn history_row(design: Design, center: Center) -> List<Text> {
+  bottle = center.measurement
+  var row: List<Text> = ["{center.trial_number}"]
+  for size in center.shape { row.push("{millimeters(size)}") }
+  if bottle.fitted is some(size) { row.push("{millimeters(size)}") }
+  row.push("{bottle.capacity}")
+  row.push(if bottle.tilt is some(tilt) { "{tilt}" } else { "-" })
+  row.push("{bottle.glass}")
+  if fault(design.limits.verdict(bottle)) is some(remark) { row.push(remark) }
+  row
+}
+
+table fault(verdict: Verdict) -> Str? {
+  :too_small => "too small"
+  :tips      => "tips"
+  :meets     => none
+}
+
+fn counts(search: Search) -> Text {
+  """
+    Shapes measured: {search.tried.size}
+    Results that came after the search had moved on: {search.late_count}
+    Queued trials withdrawn: {search.withdrawn_count}
+
+    """
+}
+
+fn best(design: Design, center: Center) -> Text {
+  bottle = center.measurement
+  tilt = bottle.tilt else panic("a bottle that meets the limits has been tilted")
+  grams = (F64(bottle.glass) / 1000.0 * glass_density).to_fixed(1)
+  outline = design.outline(center.shape, bottle.fitted)
+  """
+    Best outline
+    {design_lines(outline)}
+    It holds {bottle.capacity} ml, and stands on a slope of {tilt} degrees.
+    It takes {bottle.glass} mm³ of glass, or {grams} g.
+
+    """
+}
+
+// These lines can be pasted into a design.
+fn design_lines(outline: Outline) -> Text {
+  var lines = "wall {millimeters(outline.wall)}\n"
+  lines.add("base {millimeters(outline.base)}\n")
+  lines.add("foot {millimeters(outline.foot)}\n")
+  for section in outline.sections {
+    lines.add(
+      "{section.curve.name} {millimeters(section.height)} {millimeters(section.diameter)}\n"
+    )
+  }
+
+  lines
+}
+
+fn nearest_miss(design: Design, center: Center) -> Text {
+  bottle = center.measurement
+  shortfall = if bottle.tilt is some(tilt) {
+    "stands on a slope of {tilt} degrees, and has to stand on {design.limits.tilt}"
+  } else {
+    "holds {bottle.capacity} ml, and has to hold {design.limits.capacity}"
+  }
+
+  "No shape that was tried meets every limit.\nThe nearest {shortfall}.\n"
+}
