@@ -24,36 +24,39 @@ pub fn Slices.glass(self) -> F64 { pi * math.dot(@outer, @outer) - @capacity() }
 
 // Returns the radii that stay a wall's thickness away from the outside in every direction. Just
 // subtracting the wall would make a flat shoulder paper-thin, and the search would exploit that.
+//
+// Each radius is decided by the outside of one nearby slice, and a higher slice never has a lower
+// decider, since `reach` is concave. So the slices are done at finer and finer strides, and each
+// looks only between its neighbors' deciders. That's log(wall) steps a slice, and not 2 * wall.
 fn inset(outer: [F64], wall: Length) -> List<F64> {
+  // The glass behind the outside of slice j reaches reach[wall + j - i] inward at slice i.
   reach = List.filled_by(2 * wall + 1, i => F64(i * (2 * wall - i)).sqrt())
-  var inner = List.filled(outer.size, 0.0)
-  Wall { outer, reach }.inset(
-    Span { start: 0, end: outer.size },
-    Span { start: 0, end: outer.size },
-    edit inner,
-  )
+  var inner = List.filled(outer.size, 0.0), deciders = List<Size>.filled(outer.size, 0)
+  for power in reverse 0..u64(outer.size).bit_width() {
+    stride = 1 << power
+    var i = stride - 1
+    while i < outer.size {
+      first = max(i - wall, if i >= stride { deciders[i - stride] } else { 0 })
+      last = min(i + wall, deciders.get(i + stride) else (outer.size - 1))
+      (radius, offset) = least_difference(outer[first..last + 1], reach[wall + first - i..])
+      inner[i] = radius
+      deciders[i] = first + offset
+      i += 2 * stride
+    }
+  }
+
   inner
 }
 
-// The glass behind the outside of slice j reaches reach[thickness + j - i] inward at slice i.
-type Wall { outer: [F64], reach: [F64] }
+// Returns the least of outer[k] - reach[k], and the first k that has it.
+inline fn least_difference(outer: [F64], reach: [F64]) -> (F64, Size) {
+  require 0 < outer.size <= reach.size
 
-data Span { start: Int, end: Int }
-
-// Sets the inner radii of some slices, each of which is decided by one of the candidates. A higher
-// slice is never decided by a lower candidate, since `reach` is concave. So the middle slice
-// divides the candidates in two, and each slice costs log(thickness) steps and not 2 * thickness.
-fn Wall.inset(self, slices: Span, candidates: Span, edit inner: [F64]) {
-  if slices.start == slices.end { return }
-  thickness = @reach.size / 2
-  middle = (slices.start + slices.end) / 2
-  var least = F64.infinity(), decider = middle
-  for j in max(candidates.start, middle - thickness)..min(candidates.end, middle + thickness + 1) {
-    radius = @outer[j] - @reach[thickness + j - middle]
-    if radius < least { (least, decider) = (radius, j) }
+  var least = outer[0] - reach[0], at: Size = 0, k = 1
+  while k < outer.size {
+    if outer[k] - reach[k] < least { (least, at) = (outer[k] - reach[k], k) }
+    k += 1
   }
 
-  inner[middle] = least
-  @inset(Span { ..slices, end: middle }, Span { ..candidates, end: decider + 1 }, edit inner)
-  @inset(Span { ..slices, start: middle + 1 }, Span { ..candidates, start: decider }, edit inner)
+  (least, at)
 }
