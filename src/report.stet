@@ -1,9 +1,11 @@
 // What's printed when a search has finished.
 import unicode { Align }
 import ./design { Design }
+import ./drawing
 import ./limits { Verdict }
 import ./outline { Outline }
 import ./search { Center, Search }
+import ./slices { Slices }
 import ./tipping { glass_density }
 import ./units { millimeters }
 
@@ -64,6 +66,7 @@ fn best(design: Design, center: Center) -> Text {
   """
     Best outline
     {design_lines(outline)}
+    {drawing.cutaway(Slices(outline))}
     It holds {bottle.capacity} ml, and stands on a slope of {tilt} degrees.
     It takes {bottle.glass} mm³ of glass, or {grams} g.
 

@@ -14,5 +14,20 @@ base 1.00
 foot 8.00
 straight 4.54 8.00
 
+▄▄▄▄▄▄                                    ▄▄▄▄▄▄
+██████                                    ██████
+██████                                    ██████
+██████                                    ██████
+██████                                    ██████
+██████                                    ██████
+██████                                    ██████
+██████                                    ██████
+██████                                    ██████
+██████                                    ██████
+██████                                    ██████
+████████████████████████████████████████████████
+████████████████████████████████████████████████
+████████████████████████████████████████████████
+
 It holds 0.100 ml, and stands on a slope of 62.68 degrees.
 It takes 128.11 mm³ of glass, or 0.3 g.
