@@ -1,0 +1,28 @@
+#!/bin/sh
+# Runs a design with the greatest lengths that are allowed, and one with many dimensions.
+set -eu
+
+"$PROGRAM" - > vat <<END
+volume 700000000
+tilt 10
+adjust width 10000 from 0.01 to 10000
+adjust thickness 1000 from 999.9 to 10000
+fit height 10000 from 0.01 to 10000
+wall thickness
+base thickness
+foot width
+straight height width
+dome 10000 4000
+END
+grep -q '^wall 999.90$' vat
+
+{
+  printf 'volume 100\ntilt 20\nwall 2\nbase 4\nfoot 40\nfit stretch 5 from 0.01 to 60\n'
+  echo 'straight stretch 45'
+  for ring in $(seq 40); do
+    echo "adjust ring$ring 45 from 15 to 70"
+    echo "straight 1.5 ring$ring"
+  done
+  echo 'dome 5 15'
+} | "$PROGRAM" - > rings
+grep -q '^It holds 100\.0' rings
