@@ -16,14 +16,27 @@ pub fn is_within(shape: [Length], ranges: [Range]) -> Bool {
     and every i in 0..shape.size { ranges[i].least <= shape[i] <= ranges[i].most }
 }
 
+pub spec fn size_after(center: [Length], direction: Direction, distance: Int) -> Int {
+  center[direction / 2] + (2 * (direction % 2) - 1) * distance
+}
+
 // Returns how far the center can move before it leaves its range.
 pub fn room(center: [Length], ranges: [Range], direction: Direction) -> Int {
+  // Going that far reaches the end of the range.
+  claim size_after(center, direction, result)
+    == if direction % 2 == 1 { ranges[direction / 2].most } else { ranges[direction / 2].least }
+
   dimension = direction / 2
   range = ranges[dimension]
   if direction % 2 == 0 { center[dimension] - range.least } else { range.most - center[dimension] }
 }
 
 pub fn nudged(center: Shape, direction: Direction, distance: Length) -> Shape {
+  claim result.size == center.size
+  claim every i, size in result {
+    size == if i == direction / 2 { size_after(center, direction, distance) } else { center[i] }
+  }
+
   var shape = copy center
   shape[direction / 2] += if direction % 2 == 0 { -distance } else { distance }
   shape

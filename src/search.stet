@@ -47,7 +47,8 @@ pub fn Search.new(
   measurement: Measurement,
 ) -> Search {
   require is_within(start, ranges)
-  claim result.tried.has(start)
+  claim result.tried.has(start) and result.tried.size == 1
+  claim result.limits == limits and result.ranges == ranges
 
   steps = List.filled_by(2 * ranges.size, direction => first_step(ranges[direction / 2]))
   var tried = Set<Shape>()
@@ -82,6 +83,7 @@ pub fn Search.next_trial(edit self) -> Trial? {
   }
 
   claim if result is none { is_surrounded(@center.shape, @ranges, @tried) }
+  claim @tried.size == old @tried.size + Int(result is not none)
   claim @center == old @center and @steps == old @steps
 
   if @queue.is_empty() { return none }
@@ -100,6 +102,8 @@ pub fn Search.next_trial(edit self) -> Trial? {
 // Call this once for each trial that was handed out.
 pub fn Search.record(edit self, trial: Trial, measurement: Measurement) {
   require is_within(trial.shape, @ranges)
+
+  claim @tried == old @tried
 
   // A better shape is taken at once, and nothing else is.
   claim if @limits.prefers(measurement, old @center.measurement) {
