@@ -21,3 +21,13 @@
 7. The outline that's printed really holds its volume and stands on its slope.
 
 ## Other rules
+- A direction's first step is a quarter of its dimension's range. A failure halves it, down to 0.01 mm.
+- A success, even a late one, raises every step to at least the winning nudge, and its own to twice that.
+- A step stops at the end of its range, and is halved to pass over a shape that has been tried.
+- When the queue runs dry, shorter nudges are queued before the longer ones have failed.
+- A trial that's running isn't withdrawn, and wins if it beats the shape that's current when it ends.
+- On a tie, the earlier shape stays.
+- Capacity is rounded down to 0.001 ml, tilt to 0.01 degree and glass to 0.01 mm³, before comparing.
+- Where the wall closes the bottle, all that's below is solid glass.
+- A fitted dimension that can't make the bottle hold enough takes its largest size.
+- A dimension that the outline doesn't use is refused, and so is fitting the wall or the base.
