@@ -42,6 +42,20 @@ pub fn nudged(center: Shape, direction: Direction, distance: Length) -> Shape {
   shape
 }
 
+// A nudge goes the whole step, unless its range ends first or it's half of one that has been tried.
+pub spec fn goes_far_enough(
+  center: Shape,
+  ranges: [Range],
+  nudge: Nudge,
+  step: Length,
+  tried: Set<Shape>,
+) -> Bool {
+  most = room(center, ranges, nudge.direction)
+  nudge.distance >= min(step, most) or any longer in 2..most + 1 {
+    longer / 2 == nudge.distance and tried.has(nudged(center, nudge.direction, longer))
+  }
+}
+
 // Returns a distance that leads to a shape that hasn't been tried. That's the step, or as much of
 // it as there's room for, halved as often as it has to be.
 pub fn untried_distance(
@@ -57,6 +71,7 @@ pub fn untried_distance(
     distance <= step
       and distance <= room(center, ranges, direction)
       and not tried.has(nudged(center, direction, distance))
+      and goes_far_enough(center, ranges, Nudge { direction, distance }, step, tried)
   }
 
   claim if result is none and room(center, ranges, direction) > 0 {

@@ -1,7 +1,7 @@
 // The coordinator's decisions in an asynchronous pattern search. It hands out trials, and takes
 // their results back in any order. It knows nothing of threads or geometry.
 import ./limits { Limits, Measurement }
-import ./pattern { Direction, Nudge, Range, Shape, is_within, nudged, room }
+import ./pattern { Direction, Nudge, Range, Shape, goes_far_enough, is_within, nudged, room }
 import ./units { Length, max_length }
 
 // A shape to measure, which is a nudge away from what was the center when it was handed out.
@@ -25,6 +25,9 @@ pub type Search {
 }
   claim is_within(@center.shape, @ranges) and @steps.size == 2 * @ranges.size
   claim is_fresh(@queue, @center.shape, @ranges, @tried)
+  claim every nudge in @queue {
+    goes_far_enough(@center.shape, @ranges, nudge, @steps[nudge.direction], @tried)
+  }
   claim if @queue.is_empty() { is_surrounded(@center.shape, @ranges, @tried) }
 
   // The best shape is replaced only by one that meets every limit and uses less glass.
@@ -82,6 +85,11 @@ pub fn Search.next_trial(edit self) -> Trial? {
       and is_within(trial.shape, @ranges)
   }
 
+  // Workers get the steps that are stored, and not shorter ones.
+  claim if result is some(trial) {
+    goes_far_enough(@center.shape, @ranges, trial.nudge, @steps[trial.nudge.direction], old @tried)
+  }
+
   claim if result is none { is_surrounded(@center.shape, @ranges, @tried) }
   claim @tried.size == old @tried.size + Int(result is not none)
   claim @center == old @center and @steps == old @steps
@@ -117,6 +125,11 @@ pub fn Search.record(edit self, trial: Trial, measurement: Measurement) {
     every direction, step in @steps { step >= (old @steps)[direction] }
   }
 
+  // If it's a failure, it leaves the steps, the queued nudges and their order just as they were.
+  claim if trial.around != old @center.shape and @center == old @center {
+    @steps == old @steps and @queue == old @queue and @turn == old @turn
+  }
+
   is_late = trial.around != @center.shape
   @running_count -= 1
   if is_late { @late_count += 1 }
@@ -148,6 +161,10 @@ fn grow_steps(edit steps: [Length], winner: Nudge) {
 fn plan(center: Shape, ranges: [Range], steps: [Length], tried: Set<Shape>) -> List<Nudge> {
   require is_within(center, ranges), steps.size == 2 * ranges.size
   claim is_fresh(result, center, ranges, tried)
+  claim every nudge in result {
+    goes_far_enough(center, ranges, nudge, steps[nudge.direction], tried)
+  }
+
   claim if result.is_empty() { is_surrounded(center, ranges, tried) }
 
   var nudges = List<Nudge>()

@@ -56,6 +56,23 @@ test "a late result has to beat the current best, and shrinks no step" {
   expect search.center.shape == shape and search.steps == steps and search.late_count == 1
 }
 
+fn remaining_trials(take search: Search) -> List<Trial> {
+  var trials = List<Trial>()
+  while search.next_trial() is some(trial) { trials.push(trial) }
+  trials
+}
+
+test "after a late failure, workers get the trials that they would have got without it" {
+  var search = new_search()
+  trials = List.filled_by(4, _ => hand_out(edit search))
+  search.record(trials[3], sound(20))
+  expected = remaining_trials(search)
+  expect expected[0].shape == [120, 160]
+
+  search.record(trials[each(0..3)], each(sound(25), Measurement { ..sound(1), tilt: 5 }))
+  expect remaining_trials(search) == expected
+}
+
 test "a shape that's still running isn't handed out again around a new center" {
   var search = new_search()
   trials = List.filled_by(5, _ => hand_out(edit search))
