@@ -22,6 +22,7 @@ pub type Search {
   running_count: Size = 0,
   pub readonly withdrawn_count: Size = 0,
   pub readonly late_count: Size = 0,
+  results: ProofOnly<List<Center>>,  // the start, and then every result in the order that they came
 }
   claim is_within(@center.shape, @ranges) and @steps.size == 2 * @ranges.size
   claim is_fresh(@queue, @center.shape, @ranges, @tried)
@@ -29,6 +30,17 @@ pub type Search {
     goes_far_enough(@center.shape, @ranges, nudge, @steps[nudge.direction], @tried)
   }
   claim if @queue.is_empty() { is_surrounded(@center.shape, @ranges, @tried) }
+
+  // The history is the start and then each result that the search moved to, just as it came.
+  claim @results.size > 0 and @abandoned + [@center] == moves(@limits, @results)
+
+  // No shape that was measured meets every limit with less glass than the best one.
+  claim every measured in @results {
+    if @limits.are_met_by(measured.measurement) {
+      @limits.are_met_by(@center.measurement)
+        and @center.measurement.glass <= measured.measurement.glass
+    }
+  }
 
   // The best shape is replaced only by one that meets every limit and uses less glass.
   claim every method {
@@ -52,13 +64,14 @@ pub fn Search.new(
   require is_within(start, ranges)
   claim result.tried.has(start) and result.tried.size == 1
   claim result.limits == limits and result.ranges == ranges
+  claim result.results == [Center { trial_number: 1, shape: start, measurement }]
 
   steps = List.filled_by(2 * ranges.size, direction => first_step(ranges[direction / 2]))
   var tried = Set<Shape>()
   tried.add(start)
   queue = plan(start, ranges, steps, tried)
   center = Center { trial_number: 1, shape: start, measurement }
-  Search { limits, ranges: copy ranges, center, steps, queue, tried }
+  Search { limits, ranges: copy ranges, results: proof_only([center]), center, steps, queue, tried }
 }
 
 // The center is the best shape, once it meets the limits.
@@ -92,7 +105,7 @@ pub fn Search.next_trial(edit self) -> Trial? {
 
   claim if result is none { is_surrounded(@center.shape, @ranges, @tried) }
   claim @tried.size == old @tried.size + Int(result is not none)
-  claim @center == old @center and @steps == old @steps
+  claim @center == old @center and @steps == old @steps and @results == old @results
 
   if @queue.is_empty() { return none }
   nudge = @queue.remove(@queue.find_where(queued => queued.direction >= @turn) else 0)
@@ -112,6 +125,8 @@ pub fn Search.record(edit self, trial: Trial, measurement: Measurement) {
   require is_within(trial.shape, @ranges)
 
   claim @tried == old @tried
+  claim @results
+    == old @results + [Center { trial_number: trial.number, shape: trial.shape, measurement }]
 
   // A better shape is taken at once, and nothing else is.
   claim if @limits.prefers(measurement, old @center.measurement) {
@@ -134,9 +149,11 @@ pub fn Search.record(edit self, trial: Trial, measurement: Measurement) {
   @running_count -= 1
   if is_late { @late_count += 1 }
 
+  measured = Center { trial_number: trial.number, shape: trial.shape, measurement }
+  @results = proof_only(@results + [measured])
+
   if @limits.prefers(measurement, @center.measurement) {
-    winner = Center { trial_number: trial.number, shape: trial.shape, measurement }
-    @abandoned.push(replace(edit @center, winner))
+    @abandoned.push(replace(edit @center, measured))
     grow_steps(edit @steps, trial.nudge)
     @withdrawn_count += @queue.size
     @queue = plan(@center.shape, @ranges, @steps, @tried)
@@ -175,6 +192,17 @@ fn plan(center: Shape, ranges: [Range], steps: [Length], tried: Set<Shape>) -> L
   }
 
   nudges
+}
+
+// Returns the first result, and each later one that beats the last one that was kept.
+spec fn moves(limits: Limits, results: [Center]) -> [Center] {
+  claim if results.size > 0 { result.size > 0 and result[0] == results[0] }
+  claim every move in result { results.has(move) }
+
+  if results.size <= 1 { return results }
+  (earlier, latest) = (moves(limits, results[..results.size - 1]), results[results.size - 1])
+  holder = earlier[earlier.size - 1]
+  if limits.prefers(latest.measurement, holder.measurement) { earlier + [latest] } else { earlier }
 }
 
 // Each nudge leads to a new shape within the ranges, and no two go the same way.

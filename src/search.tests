@@ -56,6 +56,19 @@ test "a late result has to beat the current best, and shrinks no step" {
   expect search.center.shape == shape and search.steps == steps and search.late_count == 1
 }
 
+test "the history has each shape that won, late or not, with its own number and measurement" {
+  var search = new_search()
+  trials = List.filled_by(4, _ => hand_out(edit search))
+  search.record(trials[2], sound(25))
+  search.record(trials[3], sound(26))
+  search.record(trials[0], sound(24))
+  expect search.abandoned + [search.center] == [
+    Center { trial_number: 1, shape: [140, 140], measurement: sound(30) },
+    Center { trial_number: 4, shape: [140, 120], measurement: sound(25) },
+    Center { trial_number: 2, shape: [120, 140], measurement: sound(24) },
+  ]
+}
+
 fn remaining_trials(take search: Search) -> List<Trial> {
   var trials = List<Trial>()
   while search.next_trial() is some(trial) { trials.push(trial) }
