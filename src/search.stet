@@ -19,7 +19,7 @@ pub type Search {
   queue: List<Nudge>,
   turn: Direction = 0,  // Directions take turns, so that frequent withdrawals starve none of them.
   pub readonly tried: Set<Shape>,  // This includes the shapes that are still being measured.
-  running_count: Size = 0,
+  running: Set<Shape> = Set(),
   pub readonly withdrawn_count: Size = 0,
   pub readonly late_count: Size = 0,
   results: ProofOnly<List<Center>>,  // the start, and then every result in the order that they came
@@ -30,6 +30,15 @@ pub type Search {
     goes_far_enough(@center.shape, @ranges, nudge, @steps[nudge.direction], @tried)
   }
   claim if @queue.is_empty() { is_surrounded(@center.shape, @ranges, @tried) }
+
+  // Each shape that was handed out is either being measured or has its result, and never both.
+  claim every shape: Shape {
+    @tried.has(shape) == (@running.has(shape) or has_shape(@results, shape))
+  }
+  claim every measured in @results { not @running.has(measured.shape) }
+
+  // The search never goes back, so a trial around an abandoned shape stays late.
+  claim every earlier in @abandoned { earlier.shape != @center.shape }
 
   // The history is the start and then each result that the search moved to, just as it came.
   claim @results.size > 0 and @abandoned + [@center] == moves(@limits, @results)
@@ -81,7 +90,15 @@ pub fn Search.has_best(self) -> Bool {
   @limits.verdict(@center.measurement) is :meets
 }
 
-pub fn Search.is_finished(self) -> Bool { @queue.is_empty() and @running_count == 0 }
+pub fn Search.is_finished(self) -> Bool {
+  // It doesn't finish while there's a nudge to try, or a result to come.
+  claim if result {
+    is_surrounded(@center.shape, @ranges, @tried)
+      and every shape in @tried { has_shape(@results, shape) }
+  }
+
+  @queue.is_empty() and @running.is_empty()
+}
 
 // Returns none if every nudge of the center has been handed out. A running trial may yet move the
 // center, and so lead to more.
@@ -112,7 +129,7 @@ pub fn Search.next_trial(edit self) -> Trial? {
   shape = nudged(@center.shape, nudge.direction, nudge.distance)
   @tried.add(shape)
   @turn = nudge.direction + 1
-  @running_count += 1
+  @running.add(shape)
 
   // Shorter steps are queued before the longer ones have failed, so that nobody waits for those.
   if @queue.is_empty() { @queue = plan(@center.shape, @ranges, @steps, @tried) }
@@ -122,7 +139,7 @@ pub fn Search.next_trial(edit self) -> Trial? {
 
 // Call this once for each trial that was handed out.
 pub fn Search.record(edit self, trial: Trial, measurement: Measurement) {
-  require is_within(trial.shape, @ranges)
+  require @running.has(trial.shape), is_within(trial.shape, @ranges)
 
   claim @tried == old @tried
   claim @results
@@ -146,7 +163,7 @@ pub fn Search.record(edit self, trial: Trial, measurement: Measurement) {
   }
 
   is_late = trial.around != @center.shape
-  @running_count -= 1
+  @running.swap_remove(trial.shape)
   if is_late { @late_count += 1 }
 
   measured = Center { trial_number: trial.number, shape: trial.shape, measurement }
@@ -192,6 +209,10 @@ fn plan(center: Shape, ranges: [Range], steps: [Length], tried: Set<Shape>) -> L
   }
 
   nudges
+}
+
+spec fn has_shape(results: [Center], shape: Shape) -> Bool {
+  any measured in results { measured.shape == shape }
 }
 
 // Returns the first result, and each later one that beats the last one that was kept.

@@ -1,4 +1,6 @@
 import random
+import sim
+import tasks
 import ./units { CubicMillimeters, Degrees, Milliliters }
 
 type Workers = Int where 1 <= it <= 12
@@ -93,6 +95,23 @@ test "a shape that's still running isn't handed out again around a new center" {
   search.record(trials[4], sound(29))
   while search.next_trial() is some(trial) { expect trial.shape != [120, 140] }
   expect not search.is_finished()
+}
+
+fn after(take search: Search, trial: Trial, measurement: Measurement) -> Search {
+  search.record(trial, measurement)
+  search
+}
+
+test "a search waits for its last result, and takes none twice" {
+  var search = Search(wanted, [Range { least: 6, most: 8 }], [7], sound(30))
+  (first, second) = (hand_out(edit search), hand_out(edit search))
+  search.record(first, sound(31))
+  expect not search.is_finished()
+  search.record(second, sound(31))
+  expect search.is_finished()
+
+  sim.allow_panics(1)
+  expect tasks.isolated(() => after(search, first, sound(31))) fails tasks.StopReport { .. }
 }
 
 test "a start that misses a limit isn't the best shape" {

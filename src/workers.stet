@@ -27,7 +27,7 @@ fn SharedSearch.next_job(edit self) -> Job? {
 }
 
 fn SharedSearch.record(edit self, trial: Trial, measurement: Measurement) {
-  // allow(slow-guard): it's two comparisons for each dimension, once for each trial.
+  // allow(slow-guard): it's a few steps for each dimension, once for each trial.
   @search.record(trial, measurement)
   result_recorded.wake_all()
 }
