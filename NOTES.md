@@ -21,7 +21,8 @@
 7. The outline that's printed really holds its volume and stands on its slope.
 
 ## Other rules
-- A direction's first step is a quarter of its dimension's range. A failure halves it, down to 0.01 mm.
+- A direction's first step is a quarter of its dimension's range. A failure cuts it to half of the
+  nudge that failed, down to 0.01 mm.
 - A success, even a late one, raises every step to at least the winning nudge, and its own to twice that.
 - A step stops at the end of its range, and is halved to pass over a shape that has been tried.
 - When the queue runs dry, shorter nudges are queued before the longer ones have failed.

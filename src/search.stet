@@ -162,6 +162,20 @@ pub fn Search.record(edit self, trial: Trial, measurement: Measurement) {
     @steps == old @steps and @queue == old @queue and @turn == old @turn
   }
 
+  // A step shrinks only for a failure in its own direction, and then to half of the failed nudge.
+  claim every direction, step in @steps {
+    if step < (old @steps)[direction] {
+      @center == old @center
+        and direction == trial.nudge.direction
+        and step == max(trial.nudge.distance / 2, 1)
+    }
+  }
+
+  // A failure around the current shape does shrink it.
+  claim if trial.around == old @center.shape and @center == old @center {
+    @steps[trial.nudge.direction] <= max(trial.nudge.distance / 2, 1)
+  }
+
   is_late = trial.around != @center.shape
   @running.swap_remove(trial.shape)
   if is_late { @late_count += 1 }

@@ -34,6 +34,21 @@ test "a tie, more glass or a missed limit halves one step and keeps the best sha
   expect search.center.shape == [140, 140] and search.steps == [10, 20, 20, 20]
 }
 
+test "failures in one direction leave half of the shortest, whichever ends first" {
+  var search = new_search()
+  trials = List.filled_by(9, _ => hand_out(edit search))
+  for ended in each([0, 8], [8, 0]) { search.record(trials[ended], sound(31)) }
+  expect trials[8].shape == [135, 140] and search.steps == [2, 20, 20, 20]
+}
+
+test "a success restores the steps that had failed" {
+  var search = new_search()
+  trials = List.filled_by(3, _ => hand_out(edit search))
+  search.record(trials[0], sound(31))
+  search.record(trials[2], sound(29))
+  expect search.steps == [20, 20, 40, 20]
+}
+
 test "a success moves the center at once, and withdraws the queue" {
   var search = new_search()
   trial = hand_out(edit search)
