@@ -17,6 +17,13 @@ data Options {
 
 Options is cli.Cli { design as "DESIGN", workers as "-w --workers N" }
 
+// There are as many workers as were asked for.
+claim before workers.run(_, count, _) {
+  any cli.read<Options>(_, _, _, _, _) returned options {
+    if options.workers is some(wanted) { count == wanted }
+  }
+}
+
 fn tune(design: Design, worker_count: WorkerCount) -> Search {
   start = design.start()
   search = Search(design.limits, design.ranges(), start, measure(design, start))

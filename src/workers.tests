@@ -1,3 +1,4 @@
+import random
 import sim
 import ./limits { Limits }
 import ./pattern { Range }
@@ -70,4 +71,43 @@ test "workers that ran out of trials all start again when the center moves" {
   })
 
   expect search.center.shape == [20, 28] and Clock.monotonic() - began == 11s
+}
+
+// Some trials take hundreds of times as long as others, and the times are too varied to tie.
+fn time_to_measure(shape: Shape, seed: Int) -> Duration {
+  var rng = random.new(u64(seed * 10_000 + shape[0] * 100 + shape[1]))
+  most = if rng.below(5) == 0 { 500_000_000 } else { 1_000_000 }
+  Duration.from_ms(1 + rng.below(most))
+}
+
+// Works out a run in which each result is recorded as it comes, and every free worker gets a trial
+// at once. Returns the search, and how long it takes.
+fn ideal_run(count: Int, seed: Int) -> (Search, Duration) {
+  var search = new_search(), now = 0s, running = List<(Duration, Trial)>()
+  loop {
+    while running.size < count and search.next_trial() is some(trial) {
+      running.push((now + time_to_measure(trial.shape, seed), trial))
+    }
+
+    soonest = running.find_min_by(((ends, _)) => ends) else return (search, now)
+    (ends, trial) = running.remove(soonest)
+    now = ends
+    search.record(trial, valley(trial.shape))
+  }
+}
+
+test "a run is one in which no worker waits while there's a trial for it" {
+  (count, seed) = (each(1, 2, 5, 16, 40), each(0..6))
+  (ideal, ideal_time) = ideal_run(count, seed)
+
+  sim.set_max_delay(0ms)
+  began = Clock.monotonic()
+  search = run(new_search(), count, shape => {
+    _ = tasks.sleep(time_to_measure(shape, seed))
+    valley(shape)
+  })
+
+  expect Clock.monotonic() - began == ideal_time
+  expect search.tried.keys() == ideal.tried.keys()
+  expect search.abandoned == ideal.abandoned and search.center == ideal.center
 }
