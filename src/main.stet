@@ -25,9 +25,21 @@ claim before workers.run(_, count, _) {
 }
 
 fn tune(design: Design, worker_count: WorkerCount) -> Search {
+  // The search gets the designer's limits, ranges and start, with that shape's own measurement.
+  claim before Search.new(limits, ranges, shape, measurement) {
+    limits == design.limits
+      and ranges == design.adjustable.map(dimension => dimension.range)
+      and shape == design.adjustable.map(dimension => dimension.start)
+      and measure(design, shape) returned measurement
+  }
+
   start = design.start()
   search = Search(design.limits, design.ranges(), start, measure(design, start))
-  workers.run(search, worker_count, shape => measure(design, shape))
+  workers.run(search, worker_count, shape => {
+    claim measure.calls.size == 1 and measure(design, shape) returned result
+
+    measure(design, shape)
+  })
 }
 
 fn main() -> u8 {

@@ -43,10 +43,23 @@ pub fn run(
   with Coordinator = SharedSearch { search } {
     cores.each(count, _ => {
       while result_recorded.wait_for_item(() => Coordinator.next_job()) is :ok(:measure(trial)) {
-        Coordinator.record(trial, measure(trial.shape))
+        carry_out(trial, measure)
       }
     })
 
     Coordinator.search_so_far()
   }
 }
+
+fn carry_out(trial: Trial, measure: fn(Shape) -> Measurement) {
+  // The trial is measured once, and recorded once with that measurement.
+  claim call_measure.calls.size == 1 and Coordinator.record.calls.size == 1
+  claim before Coordinator.record(recorded, measurement) {
+    recorded == trial and call_measure(shape: trial.shape) returned measurement
+  }
+
+  Coordinator.record(trial, call_measure(trial.shape, measure))
+}
+
+// A claim can name this function's calls, but not a parameter's.
+fn call_measure(shape: Shape, measure: fn(Shape) -> Measurement) -> Measurement { measure(shape) }
