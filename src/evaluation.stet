@@ -11,6 +11,11 @@ import ./units { CubicMillimeters, Degrees, Length, Milliliters }
 const cubes_per_cubic_millimeter = 1e6
 
 pub fn measure(design: Design, shape: Shape) -> Measurement {
+  // It's tilted with the stated volume inside, and nothing in the headspace.
+  claim before tipping.steepest_slope(_, volume) {
+    identical(volume, F64(design.volume.units) * 1e6)
+  }
+
   (fitted, slices) = fit(design, shape)
   glass = CubicMillimeters.units(rounded_down(100.0 * slices.glass() / cubes_per_cubic_millimeter))
   capacity = Milliliters.units(rounded_down(slices.capacity() / cubes_per_cubic_millimeter))

@@ -1,6 +1,8 @@
 import ./design { Extent, OpenSection }
 import ./limits { Limits }
+import ./outline { Curve, Outline, Section }
 import ./pattern { Range }
+import ./plain_bottle { PlainBottle }
 
 // A tube for 10 ml and 1 ml of headspace, whose diameter is adjustable. Its glass is 1 mm thick.
 fn tube(height: Extent) -> Design {
@@ -39,3 +41,84 @@ test "a fitted dimension stays in its range" {
   wide = measure(tube(:fitted), [9000])
   expect wide.fitted == 500 and wide.capacity == 24.328
 }
+
+// Fills this share of the bottle, and leaves the rest as headspace.
+fn expect_as_modeled(outline: Outline, percent_full: Int) {
+  model = PlainBottle(outline)
+  room = model.capacity().floor().to_int() else panic("a capacity is finite")
+  volume = max(room * percent_full / 100, 1)
+  design = Design {
+    volume: Milliliters.units(volume),
+    limits: Limits { capacity: Milliliters.units(max(room, volume)), tilt: 0 },
+    adjustable: [],
+    fitted: none,
+    wall: :fixed(outline.wall),
+    base: :fixed(outline.base),
+    foot: :fixed(outline.foot),
+    sections: outline.sections.map(section => OpenSection {
+      curve: section.curve,
+      height: :fixed(section.height),
+      diameter: :fixed(section.diameter),
+    }),
+  }
+
+  bottle = measure(design, [])
+  expect bottle.capacity.units == room
+  expect bottle.glass.units == (100.0 * model.glass()).floor().to_int()
+  expect (bottle.tilt is none) == (room == 0)
+
+  tilt = F64(bottle.tilt else return)
+  fills = [0.0, F64(volume)]
+  expect fills.all(fill => model.stands(fill, tilt))
+  expect not fills.all(fill => model.stands(fill, tilt + 0.01))
+}
+
+test "a bottle is tilted with its stated volume inside, and its headspace empty" {
+  // Perfume makes the goblet tip sooner the more there is. In the dish, a part fill runs downhill.
+  goblet: List<Section> = [
+    Section { curve: :straight, height: 200, diameter: 60 },
+    Section { curve: :bowl, height: 400, diameter: 600 },
+  ]
+  dish: List<Section> = [Section { curve: :bowl, height: 100, diameter: 1500 }]
+  sections = if each(true, false) { goblet } else { dish }
+  expect_as_modeled(Outline { wall: 10, base: 10, foot: 300, sections }, each(10, 50, 90, 100))
+}
+
+// A surface that was placed to a thousandth of a slice gave the first too steep a slope, and the
+// second too gentle a one.
+test "the slope is right for a shallow pool" {
+  saucer: List<Section> = [
+    Section { curve: :bowl, height: 4, diameter: 501 },
+    Section { curve: :bowl, height: 2, diameter: 446 },
+    Section { curve: :dome, height: 4, diameter: 501 },
+  ]
+  expect_as_modeled(Outline { wall: 1, base: 1, foot: 57, sections: saucer }, 100)
+
+  cup: List<Section> = [
+    Section { curve: :dome, height: 1, diameter: 279 },
+    Section { curve: :straight, height: 1, diameter: 501 },
+    Section { curve: :bowl, height: 199, diameter: 890 },
+  ]
+  expect_as_modeled(Outline { wall: 2, base: 1, foot: 279, sections: cup }, 2)
+}
+
+type Thickness = Int where 1 <= it <= 40
+type Height = Int where 1 <= it <= 200
+type Percent = Int where 1 <= it <= 100
+type Part = (Curve, Height, u8)
+
+// The widths are spread out, since most generated numbers are too small for a bottle to hold
+// anything.
+test "any bottle measures as the plain model does" (
+  wall: Thickness,
+  base: Thickness,
+  foot: u8,
+  parts: [Part; 3],
+  percent_full: Percent,
+) {
+  sections =
+    parts.map(((curve, height, width)) => Section { curve, height, diameter: spread(width) })
+  expect_as_modeled(Outline { wall, base, foot: spread(foot), sections }, percent_full)
+}
+
+fn spread(width: u8) -> Length { 1 + (500 + 389 * Int(width)) % 1000 }

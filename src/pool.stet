@@ -3,8 +3,9 @@
 import math { pi }
 import ./crossing
 
-// The surface is placed to within this part of a slice.
-const levels_per_slice = 1024
+// The surface is placed to within this part of a slice. A thousandth isn't enough: in a shallow
+// bottle, the extra perfume can change the tilt that's printed.
+const levels_per_slice = 1 << 20
 
 const lanes = 8
 
@@ -34,13 +35,21 @@ pub fn Cavity.settle(self, volume: F64, slope: F64) -> Body {
 
   margin = @reach(slope)
   upright_level = @below.partition_point(room => room.volume < volume)
-  level = crossing.find(
+  var settled = @below[@radii.size]
+  _ = crossing.find(
     -margin * levels_per_slice,
     (@radii.size + margin) * levels_per_slice,
     upright_level * levels_per_slice,
-    at => @pool_at(at, slope).volume - volume,
+    level => {
+      pool = @pool_at(level, slope)
+
+      // After a level that holds enough, only lower ones are tried.
+      if pool.volume >= volume { settled = pool }
+      pool.volume - volume
+    },
   )
-  @pool_at(level, slope)
+
+  settled
 }
 
 pub inline fn height_of(slice: Int) -> F64 { F64(slice) + 0.5 }

@@ -51,7 +51,7 @@ fn plain_pool(radii: [F64], level: F64, slope: F64) -> Body {
 test "a pool is the plain version's" (sizes: List<u8>, level: i16, steepness: u8) {
   radii = sizes.flat_map(size => List.filled(3, F64(size) / 8.0))
   slope = (F64(steepness) + 1.0) / 64.0
-  pool = Cavity(radii).pool_at(Int(level) * 4, slope)
+  pool = Cavity(radii).pool_at(Int(level) * levels_per_slice / 256, slope)
   plain = plain_pool(radii, F64(level) / 256.0, slope)
   expect is_near(pool.volume, plain.volume)
   expect is_near(pool.upward, plain.upward) and is_near(pool.downhill, plain.downhill)

@@ -1,0 +1,97 @@
+// A slow model of a whole bottle, written from README.md. It shares no code with the measurements
+// that it checks. Lengths are in millimeters.
+import math { pi }
+import ./outline { Curve, Outline }
+
+const thickness = 0.01
+
+data Ring { height: F64, outer: F64, inner: F64 }
+
+pub type PlainBottle { foot_radius: F64, rings: List<Ring> }
+
+pub fn PlainBottle.new(outline: Outline) -> PlainBottle {
+  outside = outside_radii(outline)
+  var rings = List<Ring>(), is_open = true
+  for slice, outer in reverse outside {
+    // No perfume is nearer to any point of the outside than the wall is thick.
+    var inner = outer
+    for near in max(slice - outline.wall, 0)..min(slice + outline.wall + 1, outside.size) {
+      reach = F64(outline.wall.pow(2) - (near - slice).pow(2)).sqrt()
+      inner = min(inner, outside[near] - reach)
+    }
+
+    is_open = is_open and inner > 0.0 and slice >= outline.base
+    rings.push(Ring {
+      height: (F64(slice) + 0.5) * thickness,
+      outer: outer * thickness,
+      inner: if is_open { inner * thickness } else { 0.0 },
+    })
+  }
+
+  PlainBottle { foot_radius: F64(outline.foot) / 2.0 * thickness, rings }
+}
+
+// These are in hundredths of a millimeter, as the outline is.
+fn outside_radii(outline: Outline) -> List<F64> {
+  var radii = List<F64>()
+  for i, section in outline.sections {
+    below = if i == 0 { outline.foot } else { outline.sections[i - 1].diameter }
+    for slice in 0..section.height {
+      share = share_of_flare(section.curve, (F64(slice) + 0.5) / F64(section.height))
+      radii.push((F64(below) + F64(section.diameter - below) * share) / 2.0)
+    }
+  }
+
+  radii
+}
+
+fn share_of_flare(curve: Curve, rise: F64) -> F64 {
+  match curve {
+    :straight => rise
+    :bowl => (1.0 - rise).acos().sin()
+    :dome => 1.0 - rise.asin().cos()
+    :ogee => 3.0 * rise.powi(2) - 2.0 * rise.powi(3)
+  }
+}
+
+fn Ring.glass(self) -> F64 { pi * (@outer.powi(2) - @inner.powi(2)) * thickness }
+
+pub fn PlainBottle.glass(self) -> F64 { @rings.sum(ring => ring.glass()) }
+
+pub fn PlainBottle.capacity(self) -> F64 { @rings.sum(ring => pi * ring.inner.powi(2) * thickness) }
+
+// Returns the angle that the wet part of the ring spans, under a surface that crosses the axis at
+// this level.
+fn Ring.wet_angle(self, level: F64, slope: F64) -> F64 {
+  if @inner == 0.0 { return 0.0 }
+  2.0 * ((@height - level) / slope / @inner).clamp(-1.0, 1.0).acos()
+}
+
+fn Ring.perfume(self, level: F64, slope: F64) -> F64 {
+  angle = @wet_angle(level, slope)
+  @inner.powi(2) * (angle - angle.sin()) / 2.0 * thickness
+}
+
+// It stands if its weight turns it back uphill, about the lower edge of its foot.
+pub fn PlainBottle.stands(self, volume: F64, degrees: F64) -> Bool {
+  if degrees <= 0.0 or degrees >= 90.0 { return degrees <= 0.0 }
+  slope = degrees.to_radians().tan()
+
+  var low = -1e6, level = 1e6
+  while level - low > 1e-8 {
+    middle = (low + level) / 2.0
+    if @rings.sum(ring => ring.perfume(middle, slope)) < volume {
+      low = middle
+    } else {
+      level = middle
+    }
+  }
+
+  turning_uphill = @rings.sum(ring => {
+    weight = 2.5 * ring.glass() + 0.85 * ring.perfume(level, slope)
+    chord = 2.0 * ring.inner * (ring.wet_angle(level, slope) / 2.0).sin()
+    weight * (@foot_radius - slope * ring.height) - 0.85 * chord.powi(3) / 12.0 * thickness
+  })
+
+  turning_uphill > 0.0
+}
