@@ -10,6 +10,11 @@ import ./tipping { glass_density }
 import ./units { millimeters }
 
 pub fn text(design: Design, search: Search) -> Text {
+  // Only the search's last shape is called best, and only if it meets every limit.
+  claim before best(_, center) {
+    center == search.center and search.limits.are_met_by(center.measurement)
+  }
+
   ending = if search.has_best() {
     best(design, search.center)
   } else {
