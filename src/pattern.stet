@@ -22,6 +22,9 @@ pub spec fn size_after(center: [Length], direction: Direction, distance: Int) ->
 
 // Returns how far the center can move before it leaves its range.
 pub fn room(center: [Length], ranges: [Range], direction: Direction) -> Int {
+  require direction < 2 * center.size, center.size == ranges.size
+  claim never panics
+
   // Going that far reaches the end of the range.
   claim size_after(center, direction, result)
     == if direction % 2 == 1 { ranges[direction / 2].most } else { ranges[direction / 2].least }
@@ -32,6 +35,9 @@ pub fn room(center: [Length], ranges: [Range], direction: Direction) -> Int {
 }
 
 pub fn nudged(center: Shape, direction: Direction, distance: Length) -> Shape {
+  require direction < 2 * center.size
+  proved require 1 <= size_after(center, direction, distance) <= units.max_length
+  claim never panics
   claim result.size == center.size
   claim every i, size in result {
     size == if i == direction / 2 { size_after(center, direction, distance) } else { center[i] }
