@@ -12,7 +12,7 @@ pub data Center { trial_number: Size, shape: Shape, measurement: Measurement }
 
 pub type Search {
   pub readonly limits: Limits,
-  ranges: List<Range>,
+  pub readonly ranges: List<Range>,
   pub readonly center: Center,
   pub readonly abandoned: List<Center> = [],
   steps: List<Length>,  // There's one for each direction.

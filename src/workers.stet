@@ -6,7 +6,7 @@ import cores
 import tasks
 import ./limits { Measurement }
 import ./pattern { Shape }
-import ./search { Search, Trial }
+import ./search { Search, Trial, is_surrounded }
 
 // The runtime starts no more threads than this.
 pub const max_workers = 256
@@ -23,6 +23,13 @@ type Job = measure(Trial) | stop
 
 // Returns none if the worker has to wait for another's result.
 fn SharedSearch.next_job(edit self) -> Job? {
+  // A worker stops only when the search has finished, and waits only if there's no nudge left.
+  claim (result is some(:stop)) == (old @search).is_finished()
+  claim if result is none {
+    @search.tried.size == old @search.tried.size
+      and is_surrounded(@search.center.shape, @search.ranges, @search.tried)
+  }
+
   if @search.is_finished() { :stop } else { :measure(try @search.next_trial()) }
 }
 
