@@ -5,6 +5,9 @@
   moves to shapes that miss by less (volume first, then tipping), and calls none of them best.
 - **What does "resist tipping" mean?** Here, that the bottle stands on a slope of a stated angle, both
   empty and with its stated volume inside. Fills in between, and the weight of a cap, aren't measured.
+  No perfume spills from a tilted bottle, as if it were stoppered.
+- **May the workers wait for the designer's own shape?** Here, it's measured before they start, since
+  every trial is judged against it. Rule 6 holds from then on.
 - **Must a bottle hold exactly its volume?** Here, at least that much. Spare room costs glass, so the
   search removes it.
 - **Are bottles round?** Here, yes: an outline is turned about its axis.

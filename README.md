@@ -40,21 +40,43 @@ Give a `fit` line if you can. Without one, the search stops soon after the bottl
 spare, since a single nudge can't trade height for width.
 
 ## What's proved
-Of the coordinator (src/search.stet), for results in any order:
+Of the coordinator (src/search.stet), for results in any order. It takes their measurements on trust.
 - The best shape is replaced only by one whose measurements meet every limit and show less glass,
-  and such a result always replaces it.
-- A result from around an abandoned shape never shrinks a step.
+  and such a result always replaces it. No result meets the limits with less glass than the best.
+- A result from around an abandoned shape never shrinks a step. If it's a failure, it leaves the
+  steps and the queued nudges just as they were. The search never returns to an abandoned shape.
+- A step shrinks only for a failure in its own direction, and to half of the nudge that failed.
+- A worker's nudge goes the whole step, unless the range ends first, or it's half of a nudge that
+  leads to a shape that has been tried.
 - No shape is handed out twice, and the start isn't handed out again.
 - Each trial that's handed out differs from the current shape in one dimension, so none is outdated.
   Its dimensions are whole hundredths of a millimeter, within the designer's ranges.
-- A worker is refused a trial only if every nudge of 0.01 mm within the ranges has been tried or is
-  being measured.
+- The history that it keeps is the start, and then each result that the search moved to, in order,
+  with the measurement that it came with.
+
+Of the code around it, one function at a time:
+- The search gets the design's limits, ranges and start, and that shape's own measurement.
+- The number given to `--workers` is the number of workers that the search is run with. That this
+  many threads then do the work is only tested.
+- A worker is told to wait only if every nudge of 0.01 mm within the ranges has been tried or is
+  being measured. It's told to stop only if, besides that, every shape has its result.
+- A worker that carries out a trial measures its shape once, and hands in that measurement once.
+- The volume that a bottle is tilted with is the design's, without the headspace.
+- Only the search's last shape is reported as best, and only if its measurements meet every limit.
 
 ## What's only tested
-- The threads: that each trial is measured once, that a slow one holds up no other, and that the
-  search ends. These run in simulated time and many orders, and the built program runs on real threads.
-- The measurements, which use floating point, against textbook solids and plain, slow versions.
+- The threads: that each trial is carried out, that waiting workers are woken, that a slow trial
+  holds up no other, and that the search ends. These run in simulated time and many orders, and
+  against a schedule in which no worker idles. A script counts the built program's busy threads,
+  with `--workers` and without, where there's a /proc.
+- The measurements, and so that the best outline really holds its volume and stands on its slope.
+  They use floating point, and are compared with textbook solids, and to the last printed place with
+  a plain model of small generated bottles (src/plain_bottle.tests).
+- The first steps, how they grow after a success, and which of two shapes that miss a limit is better.
 - The fitted dimension: that it's the least that holds enough, and stays in its range.
-- Reading a design, and printing the report. A printed outline is read back and measured again.
+- Reading a design, and printing the report. A printed history is compared with the plain model row
+  by row, and a printed outline is read back and measured again.
 
-Indexes and sums that aren't proved safe are checked as the program runs.
+## What's checked as it runs
+A result is taken only for a shape that's being measured, and so only once. That, and any index or
+sum that isn't proved safe, stops the program if it's wrong.
