@@ -105,6 +105,26 @@ test "no outline is printed if none meets the limits" with scenarios {
   })
 }
 
+// Its wall is 0.5 mm thick, so a mouth or a waist of 1 mm is solid glass.
+const jar = "volume 0.02\ntilt 10\nwall 0.5\nbase 0.5\nfoot 6\nstraight 3 6\n"
+
+test "a bottle that's sealed at its mouth or its waist holds nothing" with scenarios {
+  top = each("dome 0.5 0.8", "straight 2 1", "straight 0.01 0.5", "dome 0.5 0.8\nbowl 0.2 4")
+  with_tool(() => {
+    ran = run_command("-", input: jar + top)
+    expect ran.exit_code == 1
+    expect ran.stdout.ends_with("The nearest holds 0.000 ml, and has to hold 0.020.\n")
+  })
+}
+
+test "the search doesn't seal the mouth to save glass" with scenarios {
+  with_tool(() => {
+    top = "adjust mouth 1.6 from 0.2 to 1.8\ndome 1 2.4\ndome 3 mouth"
+    ran = run_command("- -w 1", input: jar + top)
+    expect ran.exit_code == 0 and ran.stdout.contains("\ndome 3.00 1.01\n")
+  })
+}
+
 test "bad input exits with 2" with scenarios {
   with_tool(() => {
     expect run_command("x")

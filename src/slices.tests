@@ -41,6 +41,11 @@ test "a flat shoulder is as thick as the wall" {
   expect slices.inner[799] == 1800.0 and slices.inner[801] <= 500.0
 }
 
+test "a flat top is glass all the way in to the mouth" {
+  slices = bottle(200, 1, 4000, [(:straight, 1000, 4000), (each(Curve.all), 1, 1000)])
+  expect slices.inner[1000] == 300.0 and slices.inner[801] <= 500.0
+}
+
 test "room below a closed waist doesn't count" {
   slices = bottle(200, 1, 4000, [(:straight, 1000, 300), (:straight, 1000, 4000)])
   expect slices.inner[..1000].all(radius => radius == 0.0) and slices.inner[1500] > 0.0
