@@ -45,7 +45,7 @@ fn outside_radii(outline: Outline) -> List<F64> {
   radii
 }
 
-fn share_of_flare(curve: Curve, rise: F64) -> F64 {
+pub fn share_of_flare(curve: Curve, rise: F64) -> F64 {
   match curve {
     :straight => rise
     :bowl => (1.0 - rise).acos().sin()

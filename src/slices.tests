@@ -1,4 +1,5 @@
 import ./outline { Curve, Section }
+import ./plain_bottle { share_of_flare }
 
 fn bottle(wall: Length, base: Length, foot: Length, sections: [(Curve, Length, Length)]) -> Slices {
   Slices(Outline {
@@ -76,4 +77,53 @@ test "the inset is the plain version's, on smooth and jagged outlines" (
   outer = Outline { wall, base: 1, foot: 100, sections }.radii()
   expected = plain_inset(outer, wall)
   for i, radius in inset(outer, wall) { expect (radius - expected[i]).abs() < 1e-9 }
+}
+
+// Returns heights and radii along the outline as it's drawn, with both ends of every section.
+fn drawn_outside(foot: Length, sections: [(Curve, Length, Length)]) -> List<(F64, F64)> {
+  var points = List<(F64, F64)>(), bottom = 0, below = foot
+  for (curve, height, diameter) in sections {
+    for quarter in 0..=4 * height {
+      rise = F64(quarter) / 4.0
+      flare = F64(diameter - below) * share_of_flare(curve, rise / F64(height))
+      points.push((F64(bottom) + rise, (F64(below) + flare) / 2.0))
+    }
+
+    bottom += height
+    below = diameter
+  }
+
+  points
+}
+
+// Some of these are too narrow for two walls, and one is exactly as wide.
+fn diameter_around(wall: Small, width: u8) -> Length {
+  max(2 * wall + (4 + 7 * Int(width)) % 23 * 10 - 20, 1)
+}
+
+test "the wall has its thickness all along the drawn outline, and shuts off all that's below it" (
+  wall: Small,
+  foot: u8,
+  parts: [(Curve, Small, u8); 3],
+) {
+  sections: List<(Curve, Length, Length)> =
+    parts.map(((curve, height, width)) => (curve, height, diameter_around(wall, width)))
+  inner = bottle(wall, 1, diameter_around(wall, foot), sections).inner
+  outside = drawn_outside(diameter_around(wall, foot), sections)
+
+  for slice, radius in inner {
+    if radius == 0.0 { continue }
+    gaps = outside.map(((height, outer)) => (outer - radius).hypot(height - F64(slice) - 0.5))
+    expect ((try gaps.min()) - F64(wall)).abs() <= 1.0
+  }
+
+  var top = 0
+  for (_, height, diameter) in sections {
+    top += height
+    if diameter <= 2 * wall { expect inner[..top].all(radius => radius == 0.0) }
+  }
+
+  if outside.all(((_, outer)) => outer > F64(wall) + 0.25) {
+    expect inner[1..].all(radius => radius > 0.0)
+  }
 }
