@@ -32,6 +32,6 @@
 - A trial that's running isn't withdrawn, and wins if it beats the shape that's current when it ends.
 - On a tie, the earlier shape stays.
 - Capacity is rounded down to 0.001 ml, tilt to 0.01 degree and glass to 0.01 mm³, before comparing.
-- Where the wall closes the bottle, all that's below is solid glass.
+- Where the outline is no wider than two walls, the bottle is closed, and all that's below is solid glass.
 - A fitted dimension that can't make the bottle hold enough takes its largest size.
 - A dimension that the outline doesn't use is refused, and so is fitting the wall or the base.

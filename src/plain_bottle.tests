@@ -11,13 +11,15 @@ pub type PlainBottle { foot_radius: F64, rings: List<Ring> }
 
 pub fn PlainBottle.new(outline: Outline) -> PlainBottle {
   outside = outside_radii(outline)
+  points = List.filled_by(outside.size, slice => (slice, outside[slice])) + section_ends(outline)
   var rings = List<Ring>(), is_open = true
   for slice, outer in reverse outside {
     // No perfume is nearer to any point of the outside than the wall is thick.
     var inner = outer
-    for near in max(slice - outline.wall, 0)..min(slice + outline.wall + 1, outside.size) {
+    for (near, radius) in points {
+      if (near - slice).abs() > outline.wall { continue }
       reach = F64(outline.wall.pow(2) - (near - slice).pow(2)).sqrt()
-      inner = min(inner, outside[near] - reach)
+      inner = min(inner, radius - reach)
     }
 
     is_open = is_open and inner > 0.0 and slice >= outline.base
@@ -43,6 +45,18 @@ fn outside_radii(outline: Outline) -> List<F64> {
   }
 
   radii
+}
+
+// Returns a slice and a radius for the bottom of each section, and for the mouth.
+fn section_ends(outline: Outline) -> List<(Int, F64)> {
+  var ends = List<(Int, F64)>(), height = 0, diameter = outline.foot
+  for section in outline.sections {
+    ends.push((height, F64(diameter) / 2.0))
+    height += section.height
+    diameter = section.diameter
+  }
+
+  ends + [(height - 1, F64(diameter) / 2.0)]
 }
 
 pub fn share_of_flare(curve: Curve, rise: F64) -> F64 {

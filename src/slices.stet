@@ -9,7 +9,7 @@ pub data Slices { foot_radius: F64, outer: List<F64>, inner: List<F64> }
 
 pub fn Slices.new(outline: Outline) -> Slices {
   outer = outline.radii()
-  var inner = inset(outer, outline.wall)
+  var inner = inset(pinched(outer, outline), outline.wall)
 
   // Perfume gets down to the base, unless the wall closes the bottle above that.
   closed = if inner.find_last_where(radius => radius <= 0.0) is some(slice) { slice + 1 } else { 0 }
@@ -21,6 +21,21 @@ pub fn Slices.new(outline: Outline) -> Slices {
 pub fn Slices.capacity(self) -> F64 { pi * math.dot(@inner, @inner) }
 
 pub fn Slices.glass(self) -> F64 { pi * math.dot(@outer, @outer) - @capacity() }
+
+// An outline is narrowest at the end of a section, and where it's level there, the middle of the
+// nearest slice is far wider. So the wall is set in from these radii, in which the slice above each
+// end, or below the mouth, is no wider than that end.
+fn pinched(outer: [F64], outline: Outline) -> List<F64> {
+  var radii = copy outer, top = 0
+  radii[0] = min(radii[0], F64(outline.foot) / 2.0)
+  for section in outline.sections {
+    top += section.height
+    slice = min(top, radii.size - 1)
+    radii[slice] = min(radii[slice], F64(section.diameter) / 2.0)
+  }
+
+  radii
+}
 
 // Returns the radii that stay a wall's thickness away from the outside in every direction. Just
 // subtracting the wall would make a flat shoulder paper-thin, and the search would exploit that.
