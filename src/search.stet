@@ -93,11 +93,17 @@ pub fn Search.has_best(self) -> Bool {
 pub fn Search.is_finished(self) -> Bool {
   // It doesn't finish while there's a nudge to try, or a result to come.
   claim if result {
-    is_surrounded(@center.shape, @ranges, @tried)
-      and every shape in @tried { has_shape(@results, shape) }
+    is_surrounded(@center.shape, @ranges, @tried) and not @awaits_a_result()
   }
 
+  // It does finish once neither is left.
+  claim if not result { not @queue.is_empty() or @awaits_a_result() }
+
   @queue.is_empty() and @running.is_empty()
+}
+
+pub spec fn Search.awaits_a_result(self) -> Bool {
+  any shape in @tried { not has_shape(@results, shape) }
 }
 
 // Returns none if every nudge of the center has been handed out. A running trial may yet move the

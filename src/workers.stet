@@ -5,7 +5,7 @@
 import cores
 import tasks
 import ./limits { Measurement }
-import ./pattern { Shape }
+import ./pattern { Shape, nudged }
 import ./search { Search, Trial, is_surrounded }
 
 // The runtime starts no more threads than this.
@@ -30,10 +30,27 @@ fn SharedSearch.next_job(edit self) -> Job? {
       and is_surrounded(@search.center.shape, @search.ranges, @search.tried)
   }
 
+  // It never waits unless there's a result to come.
+  claim if result is none { @search.awaits_a_result() }
+
+  // What it's given is a new shape, and says truly which nudge of which center that is.
+  claim if result is some(:measure(trial)) {
+    not (old @search.tried).has(trial.shape)
+      and @search.tried.has(trial.shape)
+      and trial.around == @search.center.shape
+      and trial.shape == nudged(trial.around, trial.nudge.direction, trial.nudge.distance)
+  }
+
   if @search.is_finished() { :stop } else { :measure(try @search.next_trial()) }
 }
 
 fn SharedSearch.record(edit self, trial: Trial, measurement: Measurement) {
+  // The search gets each result once, just as it came.
+  claim Search.record.calls.size == 1
+  claim before Search.record(_, recorded, measured) {
+    recorded == trial and measured == measurement
+  }
+
   // allow(slow-guard): it's a few steps for each dimension, once for each trial.
   @search.record(trial, measurement)
   result_recorded.wake_all()
