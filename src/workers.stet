@@ -15,7 +15,7 @@ pub type WorkerCount = Int where 1 <= it <= max_workers
 
 const result_recorded = tasks.Notify.new()
 
-locked port Coordinator = SharedSearch { next_job, record, search_so_far }
+locked port Coordinator = SharedSearch { next_job, record, finished_search }
 
 type SharedSearch { search: Search }
 
@@ -56,7 +56,12 @@ fn SharedSearch.record(edit self, trial: Trial, measurement: Measurement) {
   result_recorded.wake_all()
 }
 
-fn SharedSearch.search_so_far(self) -> Search { @search }
+// Nothing cancels the workers, so only a bug could end them early.
+fn SharedSearch.finished_search(self) -> Search {
+  require @search.is_finished()
+
+  @search
+}
 
 // Returns the search once it has finished. Only main's own task can call this.
 pub fn run(
@@ -71,7 +76,7 @@ pub fn run(
       }
     })
 
-    Coordinator.search_so_far()
+    Coordinator.finished_search()
   }
 }
 

@@ -73,6 +73,13 @@ test "workers that ran out of trials all start again when the center moves" {
   expect search.center.shape == [20, 28] and Clock.monotonic() - began == 11s
 }
 
+test "a search with trials left can't be passed off as finished" {
+  sim.allow_panics(1)
+  expect tasks.isolated(
+    () => SharedSearch { search: new_search() }.finished_search()
+  ) fails tasks.StopReport { .. }
+}
+
 // Some trials take hundreds of times as long as others, and the times are too varied to tie.
 fn time_to_measure(shape: Shape, seed: Int) -> Duration {
   var rng = random.new(u64(seed * 10_000 + shape[0] * 100 + shape[1]))
