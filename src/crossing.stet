@@ -9,11 +9,24 @@ pub fn find(low: Int, high: Int, guess: Int, excess_at: fn(Int) -> F64) -> Int {
   require low <= guess <= high
   claim low <= result <= high + 1
 
+  // The answer was seen to be enough, and the number before it was seen not to be.
+  claim if result <= high {
+    any take_sample(tried, _) returned seen { tried == result and seen.is_enough() }
+  }
+
+  claim if result > low {
+    any take_sample(tried, _) returned seen { tried == result - 1 and not seen.is_enough() }
+  }
+
   var below = low - 1, above = high + 1, at = guess, steps = 0
   var previous: Sample? = none
   loop {
-    sample = Sample { at, excess: excess_at(at) }
-    if sample.excess >= 0.0 { above = at } else { below = at }
+    invariant if below >= low {
+      any take_sample(tried, _) returned seen { tried == below and not seen.is_enough() }
+    }
+
+    sample = take_sample(at, excess_at)
+    if sample.is_enough() { above = at } else { below = at }
     if above == below + 1 { return above }
 
     steps += 1
@@ -30,11 +43,17 @@ pub fn find(low: Int, high: Int, guess: Int, excess_at: fn(Int) -> F64) -> Int {
 
 data Sample { at: Int, excess: F64 }
 
+// A claim can name this function's calls, but not a parameter's.
+fn take_sample(at: Int, excess_at: fn(Int) -> F64) -> Sample {
+  Sample { at, excess: excess_at(at) }
+}
+
+fn Sample.is_enough(self) -> Bool { @excess >= 0.0 }
+
 // Returns where the line through two samples is zero, or none if it doesn't rise. The first sample
 // is followed by its neighbor, which gives the slope.
 fn estimate(previous: Sample?, latest: Sample) -> F64? {
-  earlier =
-    previous else return F64(if latest.excess >= 0.0 { latest.at - 1 } else { latest.at + 1 })
+  earlier = previous else return F64(if latest.is_enough() { latest.at - 1 } else { latest.at + 1 })
   slope = (latest.excess - earlier.excess) / F64(latest.at - earlier.at)
   if slope > 0.0 { F64(latest.at) - latest.excess / slope } else { none }
 }
