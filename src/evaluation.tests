@@ -1,8 +1,10 @@
 import ./design { Extent, OpenSection }
+import ./design_file
 import ./limits { Limits }
 import ./outline { Curve, Outline, Section }
 import ./pattern { Range }
 import ./plain_bottle { PlainBottle }
+import ./units { millimeters }
 
 // A tube for 10 ml and 1 ml of headspace, whose diameter is adjustable. Its glass is 1 mm thick.
 fn tube(height: Extent) -> Design {
@@ -40,6 +42,22 @@ test "a fitted dimension stays in its range" {
 
   wide = measure(tube(:fitted), [9000])
   expect wide.fitted == 500 and wide.capacity == 24.328
+}
+
+fn measure_jar(top: Str) -> Measurement {
+  jar = "volume 0.045\ntilt 0\nwall 0.5\nbase 0.5\nfoot 6\nstraight 3 6"
+  measure(design_file.parse("{jar}\n{top}"), [])
+}
+
+// Fitting takes for granted that more holds more, which this scan doesn't.
+test "any curve's height or diameter is fitted as a scan would fit it, from any start" {
+  top = "{each(Curve.all).name} {each("size 1.2", "0.05 size")}"
+  var least = 1
+  while measure_jar(top.replace("size", "{millimeters(least)}")).capacity < 0.045 { least += 1 }
+
+  for start in ["0.01", "1", "6"] {
+    expect measure_jar("fit size {start} from 0.01 to 6\n{top}").fitted == least
+  }
 }
 
 // Fills this share of the bottle, and leaves the rest as headspace.
