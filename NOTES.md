@@ -1,18 +1,30 @@
 # Notes
 
 ## Open questions
+- **Must a partly used bottle resist tipping too?** Here, it's measured only empty and with its stated
+  volume inside. With `volume 50`, `tilt 25`, `wall 1`, `base 1`, `bowl 12 90`, `dome 3 15` and
+  `straight 5 15`, the search narrows the foot to 11.08 mm. That stands on 25.01 degrees, but on only
+  8.11 when it's half used. Finding the worst fill would make every trial several times slower.
+- **May a fitted dimension be larger than the volume needs?** Here, never, and its start is only a
+  first guess. So a tube whose width is fitted can be reported to tip, though it would stand at the
+  designer's own width. The alternative is to fit the least size that meets both limits.
+- **How narrow may the opening be?** Here, any opening will do, so an adjustable mouth can end with a
+  bore of 0.01 mm unless its range prevents that. The alternative is a line for the least bore.
 - **What if the designer's own shape misses a limit?** Then there's no best shape yet. The search
-  moves to shapes that miss by less (volume first, then tipping), and calls none of them best.
-- **What does "resist tipping" mean?** Here, that the bottle stands on a slope of a stated angle, both
-  empty and with its stated volume inside. Fills in between, and the weight of a cap, aren't measured.
-  No perfume spills from a tilted bottle, as if it were stoppered.
+  moves to shapes that miss by less (volume first, then tipping), and calls none of them best. Closed
+  bottles all hold nothing, so from one it gives up unless a nudge of a quarter range opens it.
+- **What does "resist tipping" mean?** Here, that the bottle stands on a slope of a stated angle. The
+  weight of a cap isn't measured, but no perfume spills, as if it were stoppered.
 - **May the workers wait for the designer's own shape?** Here, it's measured before they start, since
-  every trial is judged against it. Rule 6 holds from then on.
+  every trial is judged against it. That's about 4% of the flask's run, and 10% of the vat's in
+  test/large.sh. Rule 6 holds from then on. The alternative is to hand out its nudges at once, and
+  hold their results until it has its own.
 - **Must a bottle hold exactly its volume?** Here, at least that much. Spare room costs glass, so the
   search removes it.
 - **Are bottles round?** Here, yes: an outline is turned about its axis.
 - **How large may a bottle be?** The spec gives no limit, but every slice takes memory, so a single
-  length above 10 m is refused as a mistake.
+  length above 10 m is refused as a mistake. Their sum isn't limited, and a worker needs at least
+  3 MB for each meter of height.
 
 ## Rules that must always hold
 1. My best shape is replaced only by one that meets every limit and uses less glass.
@@ -21,7 +33,7 @@
 4. Every dimension is a whole number of hundredths of a millimeter, within the range that I gave.
 5. Once the search has moved on, no worker starts a trial that was queued for the old shape.
 6. No worker waits while there's a nudge left to try, however slow the other trials are.
-7. The outline that's printed really holds its volume and stands on its slope.
+7. The outline that's printed really holds its volume and stands on its slope, empty and filled.
 
 ## Other rules
 - A direction's first step is a quarter of its dimension's range. A failure cuts it to half of the

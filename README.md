@@ -12,9 +12,10 @@ It prints each shape that the search moved to, and then the best outline, with a
 code is 0 if there's a best outline, 1 if no shape met the limits, 2 for bad input and 3 if the
 output was lost.
 
-The search ends where no nudge of one dimension helps, which needn't be the lightest bottle there
-is. Where that is depends on the order of the results, so only a run with one worker repeats
-exactly. The flask goes from 65 g of glass to between 55 and 58 g, in about 30 ms on four cores.
+The search ends where no nudge of 0.01 mm helps. That needn't be the lightest bottle there is, so
+starting again from it can find a lighter one, and an exit with 1 doesn't show that no shape would
+do. Where it ends depends on the order of the results, so only a run with one worker repeats
+exactly. The flask goes from 65 g of glass to about 56 to 58 g, in about 0.1 s on four cores.
 
 ## A design
 [designs/flask.txt](designs/flask.txt) is a whole one. Lengths are in millimeters, from 0.01 to
@@ -34,10 +35,12 @@ exactly. The flask goes from 65 g of glass to between 55 and 58 g, in about 30 m
 
 In place of `straight`, a section can be a `bowl`, which starts level and ends upright, a `dome`,
 which does the opposite, or an `ogee`, an S. Glass weighs 2.5 g/ml, and perfume 0.85. In a tilted
-bottle, the perfume runs downhill.
+bottle, the perfume runs downhill. **A partly used bottle isn't measured,** and a wide one on a small
+foot can tip far sooner than the printed slope.
 
 Give a `fit` line if you can. Without one, the search stops soon after the bottle has no room to
-spare, since a single nudge can't trade height for width.
+spare, since a single nudge can't trade height for width. Fit a height and not the foot,
+since a fitted dimension is never made larger to stop the bottle from tipping.
 
 ## What's proved
 Of the coordinator (src/search.stet), for results in any order. It takes their measurements on trust.
@@ -59,9 +62,14 @@ Of the code around it, one function at a time:
 - The number given to `--workers` is the number of workers that the search is run with. That this
   many threads then do the work is only tested.
 - A worker is told to wait only if every nudge of 0.01 mm within the ranges has been tried or is
-  being measured. It's told to stop only if, besides that, every shape has its result.
+  being measured, and a result is still to come. It's told to stop only if all those nudges have
+  been tried, and every shape has its result.
+- The trial that a worker is given is a new shape, and names the center that it's a nudge of. What
+  a worker hands in reaches the search once, and unchanged.
 - A worker that carries out a trial measures its shape once, and hands in that measurement once.
 - The volume that a bottle is tilted with is the design's, without the headspace.
+- The hunt for a fitted size, the perfume's level or the slope that tips ends on a number that was
+  found to be enough, just above one that wasn't, or else at an end of its range.
 - Only the search's last shape is reported as best, and only if its measurements meet every limit.
 
 ## What's only tested
@@ -71,7 +79,9 @@ Of the code around it, one function at a time:
   with `--workers` and without, where there's a /proc.
 - The measurements, and so that the best outline really holds its volume and stands on its slope.
   They use floating point, and are compared with textbook solids, and to the last printed place with
-  a plain model of small generated bottles (src/plain_bottle.tests).
+  a plain model of small generated bottles (src/plain_bottle.tests). That model is sliced too, so the
+  wall is also compared with the outline as it's drawn, to within a slice. Slicing can move a
+  capacity by a slice's worth, which is 0.02 ml in a bottle that's 50 mm across.
 - The first steps, how they grow after a success, and which of two shapes that miss a limit is better.
 - The fitted dimension: that it's the least that holds enough, and stays in its range.
 - Reading a design, and printing the report. A printed history is compared with the plain model row
