@@ -86,12 +86,11 @@ fn expect_as_modeled(outline: Outline, percent_full: Int) {
   expect (bottle.tilt is none) == (room == 0)
 
   tilt = F64(bottle.tilt else return)
-  fills = [0.0, F64(volume)]
-  expect fills.all(fill => model.stands(fill, tilt))
-  expect not fills.all(fill => model.stands(fill, tilt + 0.01))
+  expect model.stands(F64(volume), tilt)
+  expect not model.stands(F64(volume), tilt + 0.01)
 }
 
-test "a bottle is tilted with its stated volume inside, and its headspace empty" {
+test "a bottle is tilted with up to its stated volume inside, and its headspace empty" {
   // Perfume makes the goblet tip sooner the more there is. In the dish, a part fill runs downhill.
   goblet: List<Section> = [
     Section { curve: :straight, height: 200, diameter: 60 },
@@ -140,3 +139,22 @@ test "any bottle measures as the plain model does" (
 }
 
 fn spread(width: u8) -> Length { 1 + (500 + 389 * Int(width)) % 1000 }
+
+// A wide belly on a small foot is at its worst part of the way up, and these have two of them.
+test "a bottle with two bellies stands on its slope with every amount, and on no steeper one" (
+  foot: u8,
+  lower: (u8, u8),
+  waist: u8,
+  upper: (u8, u8),
+  percent_empty: Percent,
+) {
+  sections: List<Section> = [
+    Section { curve: :bowl, height: 10 + spread(lower.0) / 16, diameter: 500 + spread(lower.1) },
+    Section { curve: :dome, height: 20, diameter: 60 },
+    Section { curve: :straight, height: 1 + spread(waist) / 6, diameter: 60 },
+    Section { curve: :bowl, height: 10 + spread(upper.0) / 10, diameter: 300 + spread(upper.1) },
+    Section { curve: :dome, height: 20, diameter: 60 },
+  ]
+  outline = Outline { wall: 3, base: 8, foot: 20 + spread(foot) / 4, sections }
+  expect_as_modeled(outline, 101 - percent_empty)
+}

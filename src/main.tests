@@ -69,7 +69,7 @@ fn checked_outline(row: Str) -> Text {
     expect tilt == "-" and remark == "too small"
   } else {
     expect model.stands(30.0, number(tilt)) and not model.stands(30.0, number(tilt) + 0.01)
-    expect remark == if model.stands(30.0, 40.0) and model.stands(0.0, 40.0) { "" } else { "tips" }
+    expect remark == if model.stands(30.0, 40.0) { "" } else { "tips" }
   }
 
   lines

@@ -4,6 +4,8 @@ import math { pi }
 import ./outline { Curve, Outline }
 
 const thickness = 0.01
+const dry_level = -1e6
+const level_precision = 1e-8
 
 data Ring { height: F64, outer: F64, inner: F64 }
 
@@ -86,13 +88,20 @@ fn Ring.perfume(self, level: F64, slope: F64) -> F64 {
   @inner.powi(2) * (angle - angle.sin()) / 2.0 * thickness
 }
 
-// It stands if its weight turns it back uphill, about the lower edge of its foot.
+// Returns how hard the ring's weight turns the bottle back uphill, about the lower edge of its foot.
+fn PlainBottle.turning_uphill(self, ring: Ring, level: F64, slope: F64) -> F64 {
+  weight = 2.5 * ring.glass() + 0.85 * ring.perfume(level, slope)
+  chord = 2.0 * ring.inner * (ring.wet_angle(level, slope) / 2.0).sin()
+  weight * (@foot_radius - slope * ring.height) - 0.85 * chord.powi(3) / 12.0 * thickness
+}
+
+// Says whether it stays on its foot with every amount of perfume, from none to this volume.
 pub fn PlainBottle.stands(self, volume: F64, degrees: F64) -> Bool {
   if degrees <= 0.0 or degrees >= 90.0 { return degrees <= 0.0 }
   slope = degrees.to_radians().tan()
 
-  var low = -1e6, level = 1e6
-  while level - low > 1e-8 {
+  var low = dry_level, level = -dry_level
+  while level - low > level_precision {
     middle = (low + level) / 2.0
     if @rings.sum(ring => ring.perfume(middle, slope)) < volume {
       low = middle
@@ -101,11 +110,21 @@ pub fn PlainBottle.stands(self, volume: F64, degrees: F64) -> Bool {
     }
   }
 
-  turning_uphill = @rings.sum(ring => {
-    weight = 2.5 * ring.glass() + 0.85 * ring.perfume(level, slope)
-    chord = 2.0 * ring.inner * (ring.wet_angle(level, slope) / 2.0).sin()
-    weight * (@foot_radius - slope * ring.height) - 0.85 * chord.powi(3) / 12.0 * thickness
+  @stands_between(level, level, slope) and @stands_between(dry_level, level, slope)
+}
+
+// A ring is at its worst when it's wet just as far as it overhangs the foot. If the bottle would
+// stand even with each ring as near to that as these levels allow, it stands at all of them.
+fn PlainBottle.stands_between(self, low: F64, high: F64, slope: F64) -> Bool {
+  at_worst = @rings.sum(ring => {
+    worst_level = ring.height - slope * (@foot_radius - slope * ring.height)
+    @turning_uphill(ring, worst_level.clamp(low, high), slope)
   })
 
-  turning_uphill > 0.0
+  if at_worst > 0.0 { return true }
+  middle = (low + high) / 2.0
+  high - low > level_precision
+    and @stands_between(middle, middle, slope)
+    and @stands_between(low, middle, slope)
+    and @stands_between(middle, high, slope)
 }
