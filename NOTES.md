@@ -1,10 +1,6 @@
 # Notes
 
 ## Open questions
-- **Must a partly used bottle resist tipping too?** Here, it's measured only empty and with its stated
-  volume inside. With `volume 50`, `tilt 25`, `wall 1`, `base 1`, `bowl 12 90`, `dome 3 15` and
-  `straight 5 15`, the search narrows the foot to 11.08 mm. That stands on 25.01 degrees, but on only
-  8.11 when it's half used. Finding the worst fill would make every trial several times slower.
 - **May a fitted dimension be larger than the volume needs?** Here, never, and its start is only a
   first guess. So a tube whose width is fitted can be reported to tip, though it would stand at the
   designer's own width. The alternative is to fit the least size that meets both limits.
@@ -27,13 +23,15 @@
   3 MB for each meter of height.
 
 ## Rules that must always hold
-1. My best shape is replaced only by one that meets every limit and uses less glass.
+1. My best shape is replaced only by one that meets every limit, partly used too, and uses less glass.
 2. A late failure around an abandoned shape never shrinks the current steps.
 3. No shape is evaluated twice.
 4. Every dimension is a whole number of hundredths of a millimeter, within the range that I gave.
 5. Once the search has moved on, no worker starts a trial that was queued for the old shape.
 6. No worker waits while there's a nudge left to try, however slow the other trials are.
-7. The outline that's printed really holds its volume and stands on its slope, empty and filled.
+7. The outline that's printed really holds its volume.
+8. A bottle really stands on the slope that's printed for it, however much of its perfume has been
+   used. On 0.01 degree more, some amount tips it.
 
 ## Other rules
 - A direction's first step is a quarter of its dimension's range. A failure cuts it to half of the

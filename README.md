@@ -25,7 +25,7 @@ exactly. The flask goes from 65 g of glass to about 56 to 58 g, in about 0.1 s o
 |-|-|
 | `volume 50` | The milliliters of perfume. |
 | `headspace 3` | Optional: more milliliters that it has to hold, up to the brim. |
-| `tilt 25` | The slope, in degrees, on which it has to stay on its foot, both empty and filled. |
+| `tilt 25` | The slope, in degrees, on which it has to stay on its foot, with any amount from none to its volume. |
 | `adjust belly 40 from 30 to 60` | A dimension for the search, with its start and its range. Below this line, its name can stand for a length in the outline. |
 | `fit body 45 from 2 to 90` | Optional: one dimension that each trial makes just large enough to hold the volume. More of it should always hold more. |
 | `wall 2.5` | The thickness of the side, measured square to its surface. |
@@ -35,8 +35,9 @@ exactly. The flask goes from 65 g of glass to about 56 to 58 g, in about 0.1 s o
 
 In place of `straight`, a section can be a `bowl`, which starts level and ends upright, a `dome`,
 which does the opposite, or an `ogee`, an S. Glass weighs 2.5 g/ml, and perfume 0.85. In a tilted
-bottle, the perfume runs downhill. **A partly used bottle isn't measured,** and a wide one on a small
-foot can tip far sooner than the printed slope.
+bottle, the perfume runs downhill and settles under one level surface, even across a waist. So a wide
+bottle on a small foot tips soonest when it's partly used. The tilt that's printed is that of the
+worst amount, from none to the stated volume. More than that doesn't count, whatever the headspace.
 
 Give a `fit` line if you can. Without one, the search stops soon after the bottle has no room to
 spare, since a single nudge can't trade height for width. Fit a height and not the foot,

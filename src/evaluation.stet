@@ -11,7 +11,7 @@ import ./units { CubicMillimeters, Degrees, Length, Milliliters }
 const cubes_per_cubic_millimeter = 1e6
 
 pub fn measure(design: Design, shape: Shape) -> Measurement {
-  // It's tilted with the stated volume inside, and nothing in the headspace.
+  // It's tilted with up to the stated volume inside, and nothing in the headspace.
   claim before tipping.steepest_slope(_, volume) {
     identical(volume, F64(design.volume.units) * 1e6)
   }

@@ -88,7 +88,8 @@ fn Ring.perfume(self, level: F64, slope: F64) -> F64 {
   @inner.powi(2) * (angle - angle.sin()) / 2.0 * thickness
 }
 
-// Returns how hard the ring's weight turns the bottle back uphill, about the lower edge of its foot.
+// Returns how hard the ring's weight turns the bottle back uphill, about the lower edge of its
+// foot.
 fn PlainBottle.turning_uphill(self, ring: Ring, level: F64, slope: F64) -> F64 {
   weight = 2.5 * ring.glass() + 0.85 * ring.perfume(level, slope)
   chord = 2.0 * ring.inner * (ring.wet_angle(level, slope) / 2.0).sin()

@@ -11,7 +11,7 @@ test "in a cylinder, the surface turns about its middle" {
   radii = List.filled(3001, 1000.0)
   volume = pi * 1e6 * 1500.0
   slope = each(0.01, 0.5, 1.4)
-  pool = Cavity(radii).settle(volume, slope)
+  pool = Cavity(radii).settle(volume, slope).perfume
   expect is_near(pool.volume, volume)
 
   // Slices only approximate a sloping surface, but put the center within a hundredth of a slice.
@@ -22,14 +22,14 @@ test "in a cylinder, the surface turns about its middle" {
 
 test "a little perfume makes a wedge over half of the bottom" {
   radii = List.filled(3001, 1000.0)
-  pool = Cavity(radii).settle(2.0 / 3.0 * 1e9, 1.0)
+  pool = Cavity(radii).settle(2.0 / 3.0 * 1e9, 1.0).perfume
   expect is_near(pool.downhill / pool.volume, 3.0 * pi * 1000.0 / 16.0)
   expect is_near(pool.upward / pool.volume, 3.0 * pi * 1000.0 / 32.0)
 }
 
 test "nothing moves in a bottle that's full to the brim" {
   radii = List.filled(100, 50.0)
-  pool = Cavity(radii).settle(pi * 250_000.0, each(0.001, 1.0, 5000.0))
+  pool = Cavity(radii).settle(pi * 250_000.0, each(0.001, 1.0, 5000.0)).perfume
   expect is_near(pool.upward / pool.volume, 50.0) and is_near(pool.downhill / pool.volume, 0.0)
 }
 
@@ -51,7 +51,7 @@ fn plain_pool(radii: [F64], level: F64, slope: F64) -> Body {
 test "a pool is the plain version's" (sizes: List<u8>, level: i16, steepness: u8) {
   radii = sizes.flat_map(size => List.filled(3, F64(size) / 8.0))
   slope = (F64(steepness) + 1.0) / 64.0
-  pool = Cavity(radii).pool_at(Int(level) * levels_per_slice / 256, slope)
+  pool = Cavity(radii).pool_at(Int(level) * levels_per_slice / 256, slope).perfume
   plain = plain_pool(radii, F64(level) / 256.0, slope)
   expect is_near(pool.volume, plain.volume)
   expect is_near(pool.upward, plain.upward) and is_near(pool.downhill, plain.downhill)

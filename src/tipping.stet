@@ -1,7 +1,7 @@
 // How far a table can be tilted before a bottle's center of mass passes the edge of its foot.
 import math { pi }
 import ./crossing
-import ./pool { Body, Cavity }
+import ./pool { Body, Cavity, Pool }
 import ./slices { Slices }
 import ./units { Degrees }
 
@@ -12,17 +12,19 @@ const perfume_density = 0.85
 // Angles here are in hundredths of a degree.
 const right_angle = 9000
 
-// Returns the steepest slope that the bottle stands on, both empty and with this volume of perfume.
+// Returns the steepest slope that the bottle stands on, with every amount of perfume from none to
+// this volume.
 pub fn steepest_slope(slices: Slices, volume: F64) -> Degrees {
   glass = glass_body(slices)
   when_empty = rigid_limit(glass, slices.foot_radius)
   if when_empty == 0 { return 0 }
 
-  // The perfume runs downhill, so each angle needs its surface found anew. This is the slow part.
+  // The perfume runs downhill, so each angle needs its surfaces found anew. This is the slow part.
+  // An amount that tips the bottle at one angle tips it at every steeper one.
   cavity = Cavity(slices.inner)
   first_to_tip = crossing.find(1, when_empty, when_empty, angle => {
     slope = (F64(angle) / 100.0).to_radians().tan()
-    lean(glass, cavity.settle(volume, slope), slope) - slices.foot_radius
+    TiltedBottle { glass, cavity, foot_radius: slices.foot_radius, slope }.worst_moment(volume)
   })
 
   Degrees.units(first_to_tip - 1)
@@ -45,9 +47,49 @@ fn rigid_limit(glass: Body, foot_radius: F64) -> Int {
   (100.0 * degrees).floor().to_int(0, right_angle - 1) else panic("the glass is above its foot")
 }
 
-// Returns how far downhill of the axis a plumb line from the center of mass meets the table.
-fn lean(glass: Body, perfume: Body, slope: F64) -> F64 {
-  mass = glass_density * glass.volume + perfume_density * perfume.volume
-  upward = glass_density * glass.upward + perfume_density * perfume.upward
-  (perfume_density * perfume.downhill + slope * upward) / mass
+// `slope` is the tangent of the tilt.
+type TiltedBottle { glass: Body, cavity: read Cavity, foot_radius: F64, slope: F64 }
+
+// Returns the greatest moment that it comes across, which is negative only if no amount up to this
+// volume tips the bottle. The moment can have any number of peaks, so each span of levels is halved
+// until it's known to be safe, or a pool in it tips the bottle.
+fn TiltedBottle.worst_moment(self, volume: F64) -> F64 {
+  filled = @cavity.settle(volume, @slope)
+  var worst = @moment(filled), spans = Deque<(Pool, Pool)>()
+  spans.push_back((@cavity.drained(@slope), filled))
+  while worst < 0.0 and spans.pop_front() is some((low, high)) {
+    if high.level - low.level <= 1 or @moment_ceiling(low, high) < 0.0 { continue }
+    middle = @cavity.pool_at(low.level + (high.level - low.level) / 2, @slope)
+    worst = max(worst, @moment(middle))
+    spans.push_back((low, middle))
+    spans.push_back((middle, high))
+  }
+
+  worst
+}
+
+// Returns how hard the bottle's weight turns it over the lower edge of its foot. It stands while
+// that's negative.
+fn TiltedBottle.moment(self, pool: Pool) -> F64 {
+  glass_density * @overhang(@glass) + perfume_density * @overhang(pool.perfume)
+}
+
+// Returns a body's volume times how far beyond the foot a plumb line from its center meets the
+// table.
+fn TiltedBottle.overhang(self, body: Body) -> F64 {
+  body.downhill + @slope * body.upward - @foot_radius * body.volume
+}
+
+// No pool between these two has a greater moment than this.
+//
+// As the level rises, each slice adds to the overhang at a rate of its chord's length times the
+// chord's own overhang, divided by the slope. That rate falls only as the chord's length changes,
+// or as it moves uphill, which is what wets the slice. A curve whose rate falls by `slowing` in all
+// can't get further above its ends than a quarter of that times its span.
+fn TiltedBottle.moment_ceiling(self, low: Pool, high: Pool) -> F64 {
+  longest_arm = @cavity.widest + max(@foot_radius, @slope * @cavity.height() - @foot_radius)
+  wetted = high.perfume.volume - low.perfume.volume
+  slowing = (longest_arm * (high.chord_change - low.chord_change) + wetted) / @slope
+  bulge = slowing * (high.height() - low.height()) / 4.0
+  max(@moment(low), @moment(high)) + perfume_density * bulge
 }

@@ -16,14 +16,70 @@ fn tube_stands(depth: F64, degrees: F64) -> Bool {
   perfume * shift + slope * upward < 10.0 * (base + side + perfume)
 }
 
+// The same, for a wedge of perfume that covers the bottom from `edge` mm downhill of the axis. It's
+// added up in upright strips, and not in slices.
+fn tube_stands_with_wedge(edge: F64, degrees: F64) -> Bool {
+  slope = degrees.to_radians().tan()
+  (base, side, width) = (2.5 * 100.0 * 10.0, 2.5 * 19.0 * 50.0, (9.0 - edge) / 200.0)
+  var overhang = base * (slope * 5.0 - 10.0) + side * (slope * 35.0 - 10.0)
+  for strip in 0..200 {
+    shift = edge + (F64(strip) + 0.5) * width
+    depth = slope * (shift - edge)
+    perfume = 0.85 * 2.0 * (81.0 - shift * shift).sqrt() * width * depth / pi
+    overhang += perfume * (shift + slope * (10.0 + depth / 2.0) - 10.0)
+  }
+
+  overhang < 0.0
+}
+
+fn tube_stands_with_any_wedge(degrees: F64) -> Bool {
+  List.filled_by(180, i => F64(i) / 10.0 - 9.0).all(edge => tube_stands_with_wedge(edge, degrees))
+}
+
 test "a tube stands on the slope that's found, and falls a hundredth of a degree beyond it" {
-  depth = each(8.0, 30.0, 45.0)  // The first is steadier than an empty tube, and the others less.
+  // The first is steadier than an empty tube, and is worst when it's nearly used up. The others are
+  // worst when they're filled.
+  depth = each(8.0, 30.0, 45.0)
   tilt = F64(steepest_slope(tube(1000, 2000, 6000), pi * 81.0 * depth * 1e6))
-  expect tube_stands(0.0, tilt) and tube_stands(depth, tilt)
-  expect not tube_stands(if depth == 8.0 { 0.0 } else { depth }, tilt + 0.01)
+  expect tube_stands(0.0, tilt) and tube_stands(depth, tilt) and tube_stands_with_any_wedge(tilt)
+  if depth == 8.0 {
+    expect not tube_stands_with_any_wedge(tilt + 0.01)
+  } else {
+    expect not tube_stands(depth, tilt + 0.01)
+  }
+}
+
+// Its inside is so narrow that a little perfume is nowhere beyond the foot.
+test "a bottle that's worst when it's empty stands on the empty bottle's slope" {
+  sections: List<Section> = [Section { curve: :straight, height: 6000, diameter: 2000 }]
+  slices = Slices(Outline { wall: 800, base: 100, foot: 2000, sections })
+  upward = (100.0 * 60.0 * 30.0 - 4.0 * 59.0 * 30.5) / (100.0 * 60.0 - 4.0 * 59.0)
+  expected = (100.0 * (10.0 / upward).atan().to_degrees()).floor().to_int()
+  expect steepest_slope(slices, pi * 4.0 * 20.0 * 1e6).units == expected
 }
 
 test "a needle stands on no slope, and a coin on almost any" {
   expect steepest_slope(tube(1, 1, 10_000), 0.0) == 0
   expect steepest_slope(tube(1, units.max_length, 2), 1e9) == 89.99
+}
+
+test "no pool between two others has a moment above their ceiling, however jagged the inside is" (
+  sizes: [u8; 6],
+  foot: u8,
+  steepness: u8,
+) {
+  radii = sizes.flat_map(size => List.filled(3, F64(size) / 8.0))
+  cavity = Cavity(radii)
+  slope = (F64(steepness) + 1.0).powi(2) / 4096.0
+  bottle = TiltedBottle { glass: Body {}, cavity, foot_radius: F64(foot) / 8.0, slope }
+
+  lowest = cavity.drained(slope).level
+  step = (cavity.settle(F64.infinity(), slope).level - lowest) / 64
+  pools = List.filled_by(65, i => cavity.pool_at(lowest + i * step, slope))
+  for span in [2, 4, 16, 64] {
+    for low in 0..pools.size - span {
+      ceiling = bottle.moment_ceiling(pools[low], pools[low + span])
+      expect pools[low..low + span].all(pool => bottle.moment(pool) <= ceiling + 1e-6)
+    }
+  }
 }
