@@ -68,7 +68,11 @@ Of the code around it, one function at a time:
 - The trial that a worker is given is a new shape, and names the center that it's a nudge of. What
   a worker hands in reaches the search once, and unchanged.
 - A worker that carries out a trial measures its shape once, and hands in that measurement once.
-- The volume that a bottle is tilted with is the design's, without the headspace.
+- The most that a bottle is tilted with is the design's volume, without the headspace.
+- With perfume inside, a bottle is said to stand on a slope only if every level from empty to filled
+  was either seen to stand, or lies in a span that a bound showed to be safe. It's said to tip only
+  if it was seen to, at a level no higher than the filled one. The bound and the levels of empty and
+  filled are only tested.
 - The hunt for a fitted size, the perfume's level or the slope that tips ends on a number that was
   found to be enough, just above one that wasn't, or else at an end of its range.
 - Only the search's last shape is reported as best, and only if its measurements meet every limit.
@@ -80,9 +84,10 @@ Of the code around it, one function at a time:
   with `--workers` and without, where there's a /proc.
 - The measurements, and so that the best outline really holds its volume and stands on its slope.
   They use floating point, and are compared with textbook solids, and to the last printed place with
-  a plain model of small generated bottles (src/plain_bottle.tests). That model is sliced too, so the
-  wall is also compared with the outline as it's drawn, to within a slice. Slicing can move a
-  capacity by a slice's worth, which is 0.02 ml in a bottle that's 50 mm across.
+  a plain model of small generated bottles (src/plain_bottle.tests), which covers every amount of
+  perfume. That model is sliced too, so the wall is also compared with the outline as it's drawn, to
+  within a slice. Slicing can move a capacity by a slice's worth, which is 0.02 ml in a bottle that's
+  50 mm across.
 - The first steps, how they grow after a success, and which of two shapes that miss a limit is better.
 - The fitted dimension: that it's the least that holds enough, and stays in its range.
 - Reading a design, and printing the report. A printed history is compared with the plain model row

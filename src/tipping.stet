@@ -15,6 +15,8 @@ const right_angle = 9000
 // Returns the steepest slope that the bottle stands on, with every amount of perfume from none to
 // this volume.
 pub fn steepest_slope(slices: Slices, volume: F64) -> Degrees {
+  claim before TiltedBottle.worst_moment(_, most) { identical(most, volume) }
+
   glass = glass_body(slices)
   when_empty = rigid_limit(glass, slices.foot_radius)
   if when_empty == 0 { return 0 }
@@ -54,10 +56,31 @@ type TiltedBottle { glass: Body, cavity: read Cavity, foot_radius: F64, slope: F
 // volume tips the bottle. The moment can have any number of peaks, so each span of levels is halved
 // until it's known to be safe, or a pool in it tips the bottle.
 fn TiltedBottle.worst_moment(self, volume: F64) -> F64 {
-  filled = @cavity.settle(volume, @slope)
+  // It's said to stand only if no level from empty to filled has been passed over.
+  claim if result < 0.0 {
+    every level in @cavity.drained(@slope).level + 1..=@cavity.settle(volume, @slope).level {
+      is_cleared(level)
+    }
+  }
+
+  // It's said to tip only for a pool that does, and that's no higher than the filled bottle's.
+  claim if result >= 0.0 {
+    any TiltedBottle.moment(_, pool) returned seen {
+      seen >= 0.0 and pool.level <= @cavity.settle(volume, @slope).level
+    }
+  }
+
+  (empty, filled) = (@cavity.drained(@slope), @cavity.settle(volume, @slope))
   var worst = @moment(filled), spans = Deque<(Pool, Pool)>()
-  spans.push_back((@cavity.drained(@slope), filled))
+  spans.push_back((empty, filled))
   while worst < 0.0 and spans.pop_front() is some((low, high)) {
+    invariant every span in spans { span.1.level <= filled.level }
+    invariant if worst < 0.0 {
+      every level in empty.level + 1..=filled.level {
+        is_cleared(level) or any span in spans { span.0.level < level < span.1.level }
+      }
+    }
+
     if high.level - low.level <= 1 or @moment_ceiling(low, high) < 0.0 { continue }
     middle = @cavity.pool_at(low.level + (high.level - low.level) / 2, @slope)
     worst = max(worst, @moment(middle))
@@ -66,6 +89,14 @@ fn TiltedBottle.worst_moment(self, volume: F64) -> F64 {
   }
 
   worst
+}
+
+// The bottle was seen to stand at this level, or at every level of a span around it.
+spec fn is_cleared(level: Int) -> Bool {
+  (any TiltedBottle.moment(_, pool) returned seen { pool.level == level and seen < 0.0 })
+    or any TiltedBottle.moment_ceiling(_, low, high) returned ceiling {
+      low.level < level < high.level and ceiling < 0.0
+    }
 }
 
 // Returns how hard the bottle's weight turns it over the lower edge of its foot. It stands while
