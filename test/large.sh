@@ -1,5 +1,6 @@
 #!/bin/sh
-# Runs a design with the greatest lengths that are allowed, and one with many dimensions.
+# Runs a design with the greatest lengths that are allowed, a huge one that's worst when it's
+# partly used, and one with many dimensions.
 set -eu
 
 "$PROGRAM" - > vat <<END
@@ -15,6 +16,20 @@ straight height width
 dome 10000 4000
 END
 grep -q '^wall 999.90$' vat
+
+# This is the squat bottle of src/main.tests, 100 times the size, which doesn't change its tilt.
+"$PROGRAM" - > squat <<END
+volume 50000000
+tilt 10
+wall 200
+base 300
+foot 1260
+bowl 1000 7000
+straight 723 7000
+dome 600 1500
+straight 800 1500
+END
+grep -q 'stands on a slope of 16\.82 degrees' squat
 
 {
   printf 'volume 100\ntilt 20\nwall 2\nbase 4\nfoot 40\nfit stretch 5 from 0.01 to 60\n'
