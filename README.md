@@ -40,8 +40,20 @@ bottle on a small foot tips soonest when it's partly used. The tilt that's print
 worst amount, from none to the stated volume. More than that doesn't count, whatever the headspace.
 
 Give a `fit` line if you can. Without one, the search stops soon after the bottle has no room to
-spare, since a single nudge can't trade height for width. Fit a height and not the foot,
-since a fitted dimension is never made larger to stop the bottle from tipping.
+spare, since a single nudge can't trade height for width.
+
+## Limits
+- A fitted dimension is the least that holds the volume and headspace, and never grows to stop the
+  bottle from tipping. So fit a height, and not the foot.
+- Any opening will do, even a bore of 0.01 mm. It's your ranges that keep a mouth wide enough.
+- Your start may miss a limit. The search then moves to nearer misses, by volume first and then by
+  tilt, and calls none of them best. Closed bottles all hold nothing, so it may give up on one.
+- A tilted bottle spills nothing, as if it were stoppered. Only its glass and perfume are weighed,
+  so leave a margin for a heavy cap.
+- Bottles are round. They hold at least their volume and headspace, and may hold more.
+- Each length is at most 10 m, and their sum has no limit. A worker needs about 5 MB of memory for
+  each meter of height.
+- Your own shape is measured before the workers start, so more workers don't speed up that trial.
 
 ## What's proved
 Of the coordinator (src/search.stet), for results in any order. It takes their measurements on trust.
