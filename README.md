@@ -81,10 +81,10 @@ Of the code around it, one function at a time:
   a worker hands in reaches the search once, and unchanged.
 - A worker that carries out a trial measures its shape once, and hands in that measurement once.
 - The most that a bottle is tilted with is the design's volume, without the headspace.
-- With perfume inside, a bottle is said to stand on a slope only if every level from empty to filled
-  was either seen to stand, or lies in a span that a bound showed to be safe. It's said to tip only
-  if it was seen to, at a level no higher than the filled one. The bound and the levels of empty and
-  filled are only tested.
+- At each slope that's tried, a bottle is said to stand only if every level of perfume from empty to
+  filled was seen to stand, or lies in a span that a bound showed to be safe. It's said to tip only
+  if it was seen to, at a level no higher than the filled one. The bound, the levels of empty and
+  filled, and turning these answers into the printed tilt are only tested.
 - The hunt for a fitted size, the perfume's level or the slope that tips ends on a number that was
   found to be enough, just above one that wasn't, or else at an end of its range.
 - Only the search's last shape is reported as best, and only if its measurements meet every limit.
