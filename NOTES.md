@@ -5,6 +5,7 @@ None.
 
 ## Rules that must always hold
 1. My best shape is replaced only by one that meets every limit, partly used too, and uses less glass.
+   The pump's bore and the carton's height and width are limits too.
 2. A late failure around an abandoned shape never shrinks the current steps.
 3. No shape is evaluated twice.
 4. Every dimension is a whole number of hundredths of a millimeter, within the range that I gave.
@@ -12,8 +13,9 @@ None.
 6. Once my own shape has been measured, no worker waits while there's a nudge left to try, however
    slow the other trials are.
 7. The outline that's printed really holds its volume.
-8. A bottle really stands on the slope that's printed for it, however much of its perfume has been
-   used. On 0.01 degree more, some amount tips it.
+8. A bottle really stands on the slope that's printed for it, with its pump in and its cap on or off,
+   however much of its perfume has been used. On 0.01 degree more, some such state tips it.
+9. The outline that's printed really takes my pump and goes into my carton.
 
 ## Other rules
 - A direction's first step is a quarter of its dimension's range. A failure cuts it to half of the
@@ -24,6 +26,9 @@ None.
 - A trial that's running isn't withdrawn, and wins if it beats the shape that's current when it ends.
 - On a tie, the earlier shape stays.
 - Capacity is rounded down to 0.001 ml, tilt to 0.01 degree and glass to 0.01 mm³, before comparing.
+- A pump that ends exactly on top of the base hasn't reached solid glass. One that's 0.01 mm longer has,
+  and so has one that's longer than the bottle.
+- The packed weight is added up first, and then rounded to the nearest 0.1 g.
 - Where the outline is no wider than two walls, the bottle is closed, and all that's below is solid glass.
 - A fitted dimension that can't make the bottle hold enough takes its largest size.
 - A dimension that the outline doesn't use is refused, and so is fitting the wall or the base.
