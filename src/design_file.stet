@@ -3,6 +3,7 @@ import system
 import ./design { Design, Dimension, Extent, OpenSection }
 import ./limits { Limits }
 import ./outline { Curve }
+import ./packaging { Carton }
 import ./pattern { Range }
 import ./units { Degrees, Length, Milliliters, Millimeters, max_length, millimeters }
 
@@ -30,6 +31,7 @@ type Draft {
   volume: Milliliters? = none,
   headspace: Milliliters? = none,
   tilt: Degrees? = none,
+  carton: Carton? = none,
   adjustable: List<Dimension> = [],
   fitted: Dimension? = none,
   wall: Extent? = none,
@@ -46,6 +48,10 @@ fn Draft.add_line(edit self, words: [Str]) {
     ["volume", amount] => set_once(edit @volume, "volume", read_volume(amount, 0.001))
     ["headspace", amount] => set_once(edit @headspace, "headspace", read_volume(amount, 0))
     ["tilt", angle] => set_once(edit @tilt, "tilt", read_angle(angle))
+    ["carton", height, width] => {
+      carton = Carton { height: read_length(height), width: read_length(width) }
+      set_once(edit @carton, "carton", carton)
+    }
     ["adjust", name, start, "from", least, "to", most] => {
       @declare(name, :adjusted(@adjustable.size))
       @adjustable.push(read_dimension(name, start, least, most))
@@ -74,6 +80,7 @@ fn expected_form(keyword: Str) -> Text {
   match keyword {
     "volume" | "headspace" => "expected `{keyword} MILLILITERS`"
     "tilt" => "expected `tilt DEGREES`"
+    "carton" => "expected `carton HEIGHT WIDTH`"
     "adjust" | "fit" => "expected `{keyword} NAME START from LEAST to MOST`"
     "wall" | "base" | "foot" => "expected `{keyword} LENGTH`"
     _ if Curve.from_name(keyword) is not none => "expected `{keyword} HEIGHT DIAMETER`"
@@ -118,7 +125,7 @@ fn Draft.finish(self) -> Design {
 
   Design {
     volume,
-    limits: Limits { capacity, tilt: required(@tilt, "tilt") },
+    limits: Limits { capacity, tilt: required(@tilt, "tilt"), carton: @carton },
     adjustable: @adjustable,
     fitted: @fitted,
     wall: required(@wall, "wall"),

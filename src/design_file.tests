@@ -61,3 +61,14 @@ test "an outline needs a section, and a volume that can be added up" {
     ..,
   }
 }
+
+// Returns what's said of the flask with these lines after it.
+fn packing_complaint(lines: Str) -> Text { complaint("straight 12 15", "straight 12 15\n{lines}") }
+
+test packing_complaint {
+  "carton 10000 0.01"      => "accepted"
+  "carton 90"              => "line 22: expected `carton HEIGHT WIDTH`"
+  "carton 0 50"            => "line 22: a length has to be from 0.01 to 10000.00 mm"
+  "carton 90 belly"        => "line 22: `belly` isn't a length in whole hundredths of a millimeter"
+  "carton 9 5\ncarton 9 5" => "line 23: there can be only one `carton` line"
+}

@@ -5,7 +5,7 @@ import ./limits { Measurement }
 import ./pattern { Shape }
 import ./slices { Slices }
 import ./tipping
-import ./units { CubicMillimeters, Degrees, Length, Milliliters }
+import ./units { CubicMillimeters, Length, Milliliters, Millimeters, millimeters }
 
 // Slices measure volume in cubes with a side of a hundredth of a millimeter.
 const cubes_per_cubic_millimeter = 1e6
@@ -17,15 +17,20 @@ pub fn measure(design: Design, shape: Shape) -> Measurement {
   }
 
   (fitted, slices) = fit(design, shape)
+  outline = design.outline(shape, fitted)
   glass = CubicMillimeters.units(rounded_down(100.0 * slices.glass() / cubes_per_cubic_millimeter))
   capacity = Milliliters.units(rounded_down(slices.capacity() / cubes_per_cubic_millimeter))
-  tilt: Degrees? = if capacity < design.limits.capacity {
-    none
-  } else {
-    tipping.steepest_slope(slices, F64(design.volume.units) * cubes_per_cubic_millimeter)
+  tall = Millimeters.units(outline.height())
+  wide = millimeters(outline.width())
+  var bottle = Measurement { glass, capacity, tall, wide, tilt: none, fitted }
+
+  // Until it has a tilt, a bottle that meets every other limit is said to tip.
+  if design.limits.verdict(bottle) is :tips {
+    volume = F64(design.volume.units) * cubes_per_cubic_millimeter
+    bottle.tilt = tipping.steepest_slope(slices, volume)
   }
 
-  Measurement { glass, capacity, tilt, fitted }
+  bottle
 }
 
 // Slices the shape with its fitted dimension at the least size that holds enough, or else its most.

@@ -23,7 +23,8 @@ fn tube(height: Extent) -> Design {
 
 test "volumes are rounded down, and only a bottle that holds enough is tilted" {
   short = measure(tube(:fixed(3601)), [2200])  // pi * 10 * 10 * 35.01 is 10998.7.
-  expect short == Measurement { glass: 2689.86, capacity: 10.998, tilt: none }
+  expect short
+    == Measurement { glass: 2689.86, capacity: 10.998, tall: 36.01, wide: 22, tilt: none }
   expect measure(tube(:fixed(3602)), [2200]).tilt is not none
 }
 

@@ -1,26 +1,36 @@
 // What a bottle has to achieve, and which of two bottles is the better.
-import ./units { CubicMillimeters, Degrees, Length, Milliliters }
+import ./packaging { Carton }
+import ./units { CubicMillimeters, Degrees, Length, Milliliters, Millimeters, millimeters }
 
 pub data Measurement {
   glass: CubicMillimeters,
   capacity: Milliliters,
-  // The steepest slope that it stands on. That's slow to find, so a bottle that's too small has
-  // none.
+  tall: Millimeters,
+  wide: Millimeters,
+  // The steepest slope that it stands on. That's slow to find, so a bottle that misses another
+  // limit has none.
   tilt: Degrees?,
   // The size that was given to the design's fitted dimension, if it has one.
   fitted: Length? = none,
 }
 
-// The least capacity and tilt that will do.
-pub data Limits { capacity: Milliliters, tilt: Degrees }
+// The least capacity and tilt that will do, and what the bottle is sold with.
+pub data Limits { capacity: Milliliters, tilt: Degrees, carton: Carton? = none }
+
+pub fn Limits.has_packaging(self) -> Bool { @carton is not none }
 
 // Later cases are better.
-pub type Verdict = too_small | tips | meets
+pub type Verdict = too_small | too_tall | too_wide | tips | meets
 
 pub fn Limits.verdict(self, bottle: Measurement) -> Verdict {
   claim (result is :meets) == @are_met_by(bottle)
 
   if bottle.capacity < @capacity { return :too_small }
+  if @carton is some(carton) {
+    if bottle.tall > millimeters(carton.height) { return :too_tall }
+    if bottle.wide > millimeters(carton.width) { return :too_wide }
+  }
+
   if bottle.tilt is some(tilt) and tilt >= @tilt { :meets } else { :tips }
 }
 
@@ -37,13 +47,23 @@ pub fn Limits.prefers(self, challenger: Measurement, holder: Measurement) -> Boo
   if verdict != @verdict(holder) { return Int(verdict) > Int(@verdict(holder)) }
   match verdict {
     :too_small => challenger.capacity > holder.capacity
+    :too_tall => challenger.tall < holder.tall
+    :too_wide => challenger.wide < holder.wide
     :tips => (challenger.tilt else 0) > (holder.tilt else 0)
     :meets => challenger.glass < holder.glass
   }
 }
 
 pub spec fn Limits.are_met_by(self, bottle: Measurement) -> Bool {
-  bottle.capacity >= @capacity and bottle.tilt is some(tilt) and tilt >= @tilt
+  @apart_from_tilt_are_met_by(bottle) and bottle.tilt is some(tilt) and tilt >= @tilt
+}
+
+// It meets every limit but the tilt.
+pub spec fn Limits.apart_from_tilt_are_met_by(self, bottle: Measurement) -> Bool {
+  bottle.capacity >= @capacity
+    and if @carton is some(carton) {
+      bottle.tall.units <= carton.height and bottle.wide.units <= carton.width
+    }
 }
 
 // This is why a search needn't look at a shape again: what lost once would lose to every later

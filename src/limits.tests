@@ -1,20 +1,26 @@
-const limits = Limits { capacity: 50, tilt: 20 }
-const just_enough = Measurement { glass: 30, capacity: 50, tilt: 20 }
+const limits = Limits { capacity: 50, tilt: 20, carton: Carton { height: 6000, width: 4000 } }
+const just_enough = Measurement { glass: 30, capacity: 50, tall: 60, wide: 40, tilt: 20 }
 
 test "a limit is met exactly at its value" {
   expect limits.verdict(just_enough) == :meets
   expect limits.verdict(Measurement { ..just_enough, capacity: 49.999 }) == :too_small
+  expect limits.verdict(Measurement { ..just_enough, tall: 60.01 }) == :too_tall
+  expect limits.verdict(Measurement { ..just_enough, wide: 40.01 }) == :too_wide
   expect limits.verdict(Measurement { ..just_enough, tilt: 19.99 }) == :tips
   expect limits.verdict(Measurement { ..just_enough, tilt: none }) == :tips
 }
 
-test "bottles are ranked by volume, then by tipping, and only then by glass" {
+test "bottles are ranked by the first limit that they miss, and only then by glass" {
   worst_first = [
-    Measurement { glass: 1, capacity: 10, tilt: none },
-    Measurement { glass: 2, capacity: 49, tilt: none },
-    Measurement { glass: 3, capacity: 90, tilt: 5 },
-    Measurement { glass: 4, capacity: 50, tilt: 19 },
-    Measurement { glass: 31, capacity: 90, tilt: 45 },
+    Measurement { glass: 1, capacity: 10, tall: 10, wide: 10, tilt: none },
+    Measurement { glass: 2, capacity: 49, tall: 99, wide: 99, tilt: none },
+    Measurement { glass: 1, capacity: 90, tall: 62, wide: 10, tilt: none },
+    Measurement { glass: 2, capacity: 50, tall: 61, wide: 99, tilt: none },
+    Measurement { glass: 1, capacity: 90, tall: 10, wide: 42, tilt: none },
+    Measurement { glass: 2, capacity: 50, tall: 60, wide: 41, tilt: none },
+    Measurement { glass: 3, capacity: 90, tall: 10, wide: 10, tilt: 5 },
+    Measurement { glass: 4, capacity: 50, tall: 60, wide: 40, tilt: 19 },
+    Measurement { glass: 31, capacity: 90, tall: 10, wide: 10, tilt: 45 },
     just_enough,
   ]
   for i, challenger in worst_first {

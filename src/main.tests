@@ -200,6 +200,37 @@ test "the search doesn't narrow the foot until a partly used bottle tips" with s
   })
 }
 
+fn expect_report(design: Str, exit_code: u8, stdout: Str) {
+  with_tool(() => {
+    expect run_command("-w 1 -", input: design) == CommandResult { exit_code, stdout }
+  })
+}
+
+const too_wide_report: Str = embed "../test/too_wide.out"
+
+test "a search nears the carton's height first, and then its width" with scenarios {
+  design = "volume 10\ntilt 10\ncarton 35 22\nadjust across 18 from 16 to 32\n"
+    + "fit body 30 from 5 to 90\nwall 1.5\nbase 3\nfoot across\nstraight body across\n"
+  expect_report(design, 1, too_wide_report)
+}
+
+// A slice is measured halfway up, so none of a cone's is as wide as its end.
+test "a carton has to take the widest end of a section, even if that's the foot" with scenarios {
+  cone = each("foot 8\nstraight 4 5", "foot 5\nstraight 4 8", "foot 5\nstraight 2 8\nstraight 2 5")
+  (carton, ending) = each(
+    ("4 8", " g.\nPacked, it is 4.00 mm tall and 8.00 mm wide, and weighs 0.2 g.\n"),
+    ("3.99 8", "\nThe nearest is 4.00 mm tall, and the carton takes 3.99.\n"),
+    ("4 7.99", "\nThe nearest is 8.00 mm wide, and the carton takes 7.99.\n"),
+  )
+  with_tool(() => {
+    ran = run_command(
+      "-",
+      input: "volume 0.05\ntilt 5\nwall 0.5\nbase 0.5\n{cone}\ncarton {carton}",
+    )
+    expect ran.stdout.ends_with(ending) and ran.exit_code == if carton == "4 8" { 0 } else { 1 }
+  })
+}
+
 test "bad input exits with 2" with scenarios {
   with_tool(() => {
     expect run_command("x")

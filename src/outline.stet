@@ -18,10 +18,19 @@ pub data Outline {
   sections: List<Section>,  // from the foot up to the mouth
 }
 
+pub fn Outline.height(self) -> Int { @sections.sum(section => section.height) }
+
+// Returns the greatest diameter. No curve swings out beyond its ends.
+pub fn Outline.width(self) -> Length {
+  var widest = @foot
+  for section in @sections { widest = max(widest, section.diameter) }
+  widest
+}
+
 // Returns the outside radius halfway up each slice. Slices are a hundredth of a millimeter thick,
 // so every section has a whole number of them, and that's also the unit of the radii.
 pub fn Outline.radii(self) -> List<F64> {
-  var radii = List.filled(@sections.sum(section => section.height), 0.0)
+  var radii = List.filled(@height(), 0.0)
   var bottom = 0, diameter_below = @foot
   for section in @sections {
     section.draw(F64(diameter_below) / 2.0, edit radii[bottom..bottom + section.height])

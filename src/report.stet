@@ -2,11 +2,11 @@
 import unicode { Align }
 import ./design { Design }
 import ./drawing
-import ./limits { Verdict }
+import ./limits { Limits, Measurement, Verdict }
 import ./outline { Outline }
 import ./search { Center, Search }
 import ./slices { Slices }
-import ./tipping { glass_density }
+import ./tipping { glass_density, perfume_density }
 import ./units { millimeters }
 
 pub fn text(design: Design, search: Search) -> Text {
@@ -18,7 +18,7 @@ pub fn text(design: Design, search: Search) -> Text {
   ending = if search.has_best() {
     best(design, search.center)
   } else {
-    nearest_miss(design, search.center)
+    nearest_miss(design.limits, search.center.measurement)
   }
 
   [history(design, search), counts(search), ending].join("\n")
@@ -28,7 +28,9 @@ fn history(design: Design, search: Search) -> Text {
   var heading: List<Text> = ["trial"]
   for dimension in design.adjustable { heading.push(dimension.name) }
   if design.fitted is some(dimension) { heading.push(dimension.name) }
-  heading.append(["holds ml", "tilt", "glass mm³"])
+  heading.push("holds ml")
+  if design.limits.carton is not none { heading.append(["tall mm", "wide mm"]) }
+  heading.append(["tilt", "glass mm³"])
 
   var rows: List<List<Text>> = [heading]
   for center in search.abandoned { rows.push(history_row(design, center)) }
@@ -42,6 +44,7 @@ fn history_row(design: Design, center: Center) -> List<Text> {
   for size in center.shape { row.push("{millimeters(size)}") }
   if bottle.fitted is some(size) { row.push("{millimeters(size)}") }
   row.push("{bottle.capacity}")
+  if design.limits.carton is not none { row.append(["{bottle.tall}", "{bottle.wide}"]) }
   row.push(if bottle.tilt is some(tilt) { "{tilt}" } else { "-" })
   row.push("{bottle.glass}")
   if fault(design.limits.verdict(bottle)) is some(remark) { row.push(remark) }
@@ -50,6 +53,8 @@ fn history_row(design: Design, center: Center) -> List<Text> {
 
 table fault(verdict: Verdict) -> Str? {
   :too_small => "too small"
+  :too_tall  => "too tall"
+  :too_wide  => "too wide"
   :tips      => "tips"
   :meets     => none
 }
@@ -66,7 +71,7 @@ fn counts(search: Search) -> Text {
 fn best(design: Design, center: Center) -> Text {
   bottle = center.measurement
   tilt = bottle.tilt else panic("a bottle that meets the limits has been tilted")
-  grams = (F64(bottle.glass) / 1000.0 * glass_density).to_fixed(1)
+  grams = glass_weight(bottle).to_fixed(1)
   outline = design.outline(center.shape, bottle.fitted)
   """
     Best outline
@@ -74,8 +79,15 @@ fn best(design: Design, center: Center) -> Text {
     {drawing.cutaway(Slices(outline))}
     It holds {bottle.capacity} ml, and stands on a slope of {tilt} degrees.
     It takes {bottle.glass} mm³ of glass, or {grams} g.
-
+    {if design.limits.has_packaging() { packed(design, bottle) } else { "" }}
     """
+}
+
+fn glass_weight(bottle: Measurement) -> F64 { F64(bottle.glass) / 1000.0 * glass_density }
+
+fn packed(design: Design, bottle: Measurement) -> Text {
+  grams = (glass_weight(bottle) + F64(design.volume) * perfume_density).to_fixed(1)
+  "Packed, it is {bottle.tall} mm tall and {bottle.wide} mm wide, and weighs {grams} g.\n"
 }
 
 // These lines can be pasted into a design.
@@ -92,12 +104,16 @@ fn design_lines(outline: Outline) -> Text {
   lines
 }
 
-fn nearest_miss(design: Design, center: Center) -> Text {
-  bottle = center.measurement
-  shortfall = if bottle.tilt is some(tilt) {
-    "stands on a slope of {tilt} degrees, and has to stand on {design.limits.tilt}"
-  } else {
-    "holds {bottle.capacity} ml, and has to hold {design.limits.capacity}"
+fn nearest_miss(limits: Limits, bottle: Measurement) -> Text {
+  shortfall = match limits.verdict(bottle) {
+    :too_small => "holds {bottle.capacity} ml, and has to hold {limits.capacity}"
+    :too_tall if limits.carton is some(carton) =>
+      "is {bottle.tall} mm tall, and the carton takes {millimeters(carton.height)}"
+    :too_wide if limits.carton is some(carton) =>
+      "is {bottle.wide} mm wide, and the carton takes {millimeters(carton.width)}"
+    :tips if bottle.tilt is some(tilt) =>
+      "stands on a slope of {tilt} degrees, and has to stand on {limits.tilt}"
+    else => panic("the nearest shape was measured against a limit that it misses")
   }
 
   "No shape that was tried meets every limit.\nThe nearest {shortfall}.\n"

@@ -15,7 +15,7 @@ const tube = """
   """
 
 fn sound(glass: Int) -> Measurement {
-  Measurement { glass: CubicMillimeters(glass), capacity: 1, tilt: 20 }
+  Measurement { glass: CubicMillimeters(glass), capacity: 1, tall: 900, wide: 5, tilt: 20 }
 }
 
 fn hand_out(edit search: Search) -> Trial { search.next_trial() else panic("there's a trial") }

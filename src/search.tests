@@ -8,7 +8,9 @@ type Workers = Int where 1 <= it <= 12
 const wanted = Limits { capacity: 50, tilt: 20 }
 const two_ranges = [Range { least: 100, most: 180 }, Range { least: 100, most: 180 }]
 
-fn sound(glass: CubicMillimeters) -> Measurement { Measurement { glass, capacity: 50, tilt: 20 } }
+fn sound(glass: CubicMillimeters) -> Measurement {
+  Measurement { glass, capacity: 50, tall: 60, wide: 40, tilt: 20 }
+}
 
 fn new_search() -> Search { Search(wanted, two_ranges, [140, 140], sound(30)) }
 
@@ -26,8 +28,8 @@ test "a tie, more glass or a missed limit halves one step and keeps the best sha
   failure = each(
     sound(30),
     sound(31),
-    Measurement { glass: 1, capacity: 49.999, tilt: none },
-    Measurement { glass: 1, capacity: 50, tilt: 19.99 },
+    Measurement { ..sound(1), capacity: 49.999, tilt: none },
+    Measurement { ..sound(1), tilt: 19.99 },
   )
   trial = hand_out(edit search)
   search.record(trial, failure)
@@ -148,6 +150,8 @@ fn rough(shape: Shape, seed: u8) -> Measurement {
   Measurement {
     glass: CubicMillimeters((shape[0] + shape[1]) / 4 + rng.below(4)),
     capacity: Milliliters(48 + rng.below(8)),
+    tall: 60,
+    wide: 40,
     tilt: Degrees(18 + rng.below(8)),
   }
 }

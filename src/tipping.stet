@@ -7,7 +7,7 @@ import ./units { Degrees }
 
 // These are in grams per milliliter.
 pub const glass_density = 2.5
-const perfume_density = 0.85
+pub const perfume_density = 0.85
 
 // Angles here are in hundredths of a degree.
 const right_angle = 9000

@@ -9,7 +9,7 @@ const start: Shape = [20, 20]
 // Its lowest point is [13, 26].
 fn valley(shape: Shape) -> Measurement {
   glass = CubicMillimeters((shape[0] - 13).abs() + (shape[1] - 26).abs())
-  Measurement { glass, capacity: 50, tilt: 20 }
+  Measurement { glass, capacity: 50, tall: 60, wide: 40, tilt: 20 }
 }
 
 fn new_search() -> Search {
