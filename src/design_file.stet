@@ -3,9 +3,9 @@ import system
 import ./design { Design, Dimension, Extent, OpenSection }
 import ./limits { Limits }
 import ./outline { Curve }
-import ./packaging { Carton }
+import ./packaging { Carton, Part }
 import ./pattern { Range }
-import ./units { Degrees, Length, Milliliters, Millimeters, max_length, millimeters }
+import ./units { Degrees, Grams, Length, Milliliters, Millimeters, max_length, millimeters }
 
 pub data Mistake { message: Text, line_number: Int? = none }
 
@@ -31,6 +31,7 @@ type Draft {
   volume: Milliliters? = none,
   headspace: Milliliters? = none,
   tilt: Degrees? = none,
+  cap: Part? = none,
   carton: Carton? = none,
   adjustable: List<Dimension> = [],
   fitted: Dimension? = none,
@@ -48,6 +49,8 @@ fn Draft.add_line(edit self, words: [Str]) {
     ["volume", amount] => set_once(edit @volume, "volume", read_volume(amount, 0.001))
     ["headspace", amount] => set_once(edit @headspace, "headspace", read_volume(amount, 0))
     ["tilt", angle] => set_once(edit @tilt, "tilt", read_angle(angle))
+    ["cap", weight, "center", center, "top", top] =>
+      set_once(edit @cap, "cap", read_part(weight, center, top))
     ["carton", height, width] => {
       carton = Carton { height: read_length(height), width: read_length(width) }
       set_once(edit @carton, "carton", carton)
@@ -80,6 +83,7 @@ fn expected_form(keyword: Str) -> Text {
   match keyword {
     "volume" | "headspace" => "expected `{keyword} MILLILITERS`"
     "tilt" => "expected `tilt DEGREES`"
+    "cap" => "expected `cap GRAMS center LENGTH top LENGTH`"
     "carton" => "expected `carton HEIGHT WIDTH`"
     "adjust" | "fit" => "expected `{keyword} NAME START from LEAST to MOST`"
     "wall" | "base" | "foot" => "expected `{keyword} LENGTH`"
@@ -125,7 +129,7 @@ fn Draft.finish(self) -> Design {
 
   Design {
     volume,
-    limits: Limits { capacity, tilt: required(@tilt, "tilt"), carton: @carton },
+    limits: Limits { capacity, tilt: required(@tilt, "tilt"), cap: @cap, carton: @carton },
     adjustable: @adjustable,
     fitted: @fitted,
     wall: required(@wall, "wall"),
@@ -158,6 +162,16 @@ fn read_dimension(name: Str, start_word: Str, least_word: Str, most_word: Str) -
   Dimension { name, start, range: Range { least, most } }
 }
 
+fn read_part(weight_word: Str, center_word: Str, top_word: Str) -> Part {
+  (weight, center, top) =
+    (read_weight(weight_word), read_length(center_word), read_length(top_word))
+  if center > top {
+    fail Mistake { message: "a `center` can't be above its `top`" }
+  }
+
+  Part { weight, center, top }
+}
+
 fn read_length(word: Str) -> Length {
   exact = Millimeters.read(word)
     else fail Mistake { message: "`{word}` isn't a length in whole hundredths of a millimeter" }
@@ -168,6 +182,11 @@ fn read_length(word: Str) -> Length {
 fn read_volume(word: Str, least: Milliliters) -> Milliliters {
   if Milliliters.read(word) is some(volume) and volume >= least { return volume }
   fail Mistake { message: "expected at least {least} ml, to at most three places" }
+}
+
+fn read_weight(word: Str) -> Grams {
+  if Grams.read(word) is some(weight) and 0.01 <= weight <= 10_000 { return weight }
+  fail Mistake { message: "expected from 0.01 to 10000 grams, to at most two places" }
 }
 
 fn read_angle(word: Str) -> Degrees {

@@ -72,3 +72,25 @@ test packing_complaint {
   "carton 90 belly"        => "line 22: `belly` isn't a length in whole hundredths of a millimeter"
   "carton 9 5\ncarton 9 5" => "line 23: there can be only one `carton` line"
 }
+
+test "a cap's numbers are checked" {
+  (lines, said) = each(
+    ("cap 0.01 center 24 top 24", "accepted"),
+    ("cap 10000 center 0.01 top 10000", "accepted"),
+    ("cap 15 center 24.01 top 24", "line 22: a `center` can't be above its `top`"),
+    ("cap 15 center 0 top 24", "line 22: a length has to be from 0.01 to 10000.00 mm"),
+    ("cap 15 top 24 center 10", "line 22: expected `cap GRAMS center LENGTH top LENGTH`"),
+    (
+      "cap 1 center 1 top heel",
+      "line 22: `heel` isn't a length in whole hundredths of a millimeter",
+    ),
+    ("cap 1 center 1 top 1\ncap 1 center 1 top 1", "line 23: there can be only one `cap` line"),
+  )
+  expect packing_complaint(lines) == said
+}
+
+test "a weight is from 0.01 to 10000 grams, to two places" {
+  weight = each("0", "-1", "10000.01", "1.005", "heel")
+  expect packing_complaint("cap {weight} center 1 top 1")
+    == "line 22: expected from 0.01 to 10000 grams, to at most two places"
+}

@@ -12,7 +12,7 @@ const cubes_per_cubic_millimeter = 1e6
 
 pub fn measure(design: Design, shape: Shape) -> Measurement {
   // It's tilted with up to the stated volume inside, and nothing in the headspace.
-  claim before tipping.steepest_slope(_, volume) {
+  claim before tipping.steepest_slope(_, volume, _) {
     identical(volume, F64(design.volume.units) * 1e6)
   }
 
@@ -20,14 +20,14 @@ pub fn measure(design: Design, shape: Shape) -> Measurement {
   outline = design.outline(shape, fitted)
   glass = CubicMillimeters.units(rounded_down(100.0 * slices.glass() / cubes_per_cubic_millimeter))
   capacity = Milliliters.units(rounded_down(slices.capacity() / cubes_per_cubic_millimeter))
-  tall = Millimeters.units(outline.height())
+  tall = Millimeters.units(outline.height() + (design.limits.cap?.top else 0))
   wide = millimeters(outline.width())
   var bottle = Measurement { glass, capacity, tall, wide, tilt: none, fitted }
 
   // Until it has a tilt, a bottle that meets every other limit is said to tip.
   if design.limits.verdict(bottle) is :tips {
     volume = F64(design.volume.units) * cubes_per_cubic_millimeter
-    bottle.tilt = tipping.steepest_slope(slices, volume)
+    bottle.tilt = tipping.steepest_slope(slices, volume, design.limits.cap)
   }
 
   bottle

@@ -2,9 +2,10 @@ import ./design { Extent, OpenSection }
 import ./design_file
 import ./limits { Limits }
 import ./outline { Curve, Outline, Section }
+import ./packaging { Part }
 import ./pattern { Range }
 import ./plain_bottle { PlainBottle }
-import ./units { millimeters }
+import ./units { Grams, millimeters }
 
 // A tube for 10 ml and 1 ml of headspace, whose diameter is adjustable. Its glass is 1 mm thick.
 fn tube(height: Extent) -> Design {
@@ -62,13 +63,13 @@ test "any curve's height or diameter is fitted as a scan would fit it, from any 
 }
 
 // Fills this share of the bottle, and leaves the rest as headspace.
-fn expect_as_modeled(outline: Outline, percent_full: Int) {
+fn expect_as_modeled(outline: Outline, percent_full: Int, cap: Part? = none) {
   model = PlainBottle(outline)
   room = model.capacity().floor().to_int() else panic("a capacity is finite")
   volume = max(room * percent_full / 100, 1)
   design = Design {
     volume: Milliliters.units(volume),
-    limits: Limits { capacity: Milliliters.units(max(room, volume)), tilt: 0 },
+    limits: Limits { capacity: Milliliters.units(max(room, volume)), tilt: 0, cap },
     adjustable: [],
     fitted: none,
     wall: :fixed(outline.wall),
@@ -87,8 +88,8 @@ fn expect_as_modeled(outline: Outline, percent_full: Int) {
   expect (bottle.tilt is none) == (room == 0)
 
   tilt = F64(bottle.tilt else return)
-  expect model.stands(F64(volume), tilt)
-  expect not model.stands(F64(volume), tilt + 0.01)
+  expect model.stands_both_ways(cap, F64(volume), tilt)
+  expect not model.stands_both_ways(cap, F64(volume), tilt + 0.01)
 }
 
 test "a bottle is tilted with up to its stated volume inside, and its headspace empty" {
@@ -123,7 +124,7 @@ test "the slope is right for a shallow pool" {
 type Thickness = Int where 1 <= it <= 40
 type Height = Int where 1 <= it <= 200
 type Percent = Int where 1 <= it <= 100
-type Part = (Curve, Height, u8)
+type DrawnSection = (Curve, Height, u8)
 
 // The widths are spread out, since most generated numbers are too small for a bottle to hold
 // anything.
@@ -131,7 +132,7 @@ test "any bottle measures as the plain model does" (
   wall: Thickness,
   base: Thickness,
   foot: u8,
-  parts: [Part; 3],
+  parts: [DrawnSection; 3],
   percent_full: Percent,
 ) {
   sections =
@@ -158,4 +159,27 @@ test "a bottle with two bellies stands on its slope with every amount, and on no
   ]
   outline = Outline { wall: 3, base: 8, foot: 20 + spread(foot) / 4, sections }
   expect_as_modeled(outline, 101 - percent_empty)
+}
+
+// It weighs from a small share of these bottles' glass to several times as much.
+fn light_part(drawn: (u8, u8)) -> Part {
+  (weight, center) = drawn
+  Part { weight: Grams.units(1 + Int(weight) % 40), center: spread(center) / 4 + 1, top: 300 }
+}
+
+// A low cap steadies a wide dish, and a high one tips it.
+test "a dish stands on its slope with its cap on or off, and on no steeper one" (
+  foot: u8,
+  belly: u8,
+  neck: Height,
+  cap: (u8, u8),
+  percent_empty: Percent,
+) {
+  sections: List<Section> = [
+    Section { curve: :bowl, height: 100, diameter: 800 + spread(belly) },
+    Section { curve: :dome, height: 20, diameter: 100 },
+    Section { curve: :straight, height: neck, diameter: 100 },
+  ]
+  outline = Outline { wall: 5, base: 8, foot: 20 + spread(foot) / 4, sections }
+  expect_as_modeled(outline, 101 - percent_empty, cap: light_part(cap))
 }

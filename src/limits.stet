@@ -1,11 +1,11 @@
 // What a bottle has to achieve, and which of two bottles is the better.
-import ./packaging { Carton }
+import ./packaging { Carton, Part }
 import ./units { CubicMillimeters, Degrees, Length, Milliliters, Millimeters, millimeters }
 
 pub data Measurement {
   glass: CubicMillimeters,
   capacity: Milliliters,
-  tall: Millimeters,
+  tall: Millimeters,  // This includes what stands above the mouth.
   wide: Millimeters,
   // The steepest slope that it stands on. That's slow to find, so a bottle that misses another
   // limit has none.
@@ -15,9 +15,9 @@ pub data Measurement {
 }
 
 // The least capacity and tilt that will do, and what the bottle is sold with.
-pub data Limits { capacity: Milliliters, tilt: Degrees, carton: Carton? = none }
+pub data Limits { capacity: Milliliters, tilt: Degrees, cap: Part? = none, carton: Carton? = none }
 
-pub fn Limits.has_packaging(self) -> Bool { @carton is not none }
+pub fn Limits.has_packaging(self) -> Bool { @cap is not none or @carton is not none }
 
 // Later cases are better.
 pub type Verdict = too_small | too_tall | too_wide | tips | meets

@@ -231,6 +231,23 @@ test "a carton has to take the widest end of a section, even if that's the foot"
   })
 }
 
+const capped_dish_report: Str = embed "../test/capped_dish.out"
+
+test "a dish that its cap would steady has to stand without it" with scenarios {
+  design = "volume 50\ntilt 8\ncap 20 center 3 top 8\nwall 1\nbase 1\nfoot 11.08\n"
+    + "bowl 12 90\ndome 3 15\nstraight 5 15\n"
+  expect_report(design, 0, capped_dish_report)
+}
+
+test "a center above its top is bad input" with scenarios {
+  design =
+    "volume 10\ntilt 10\ncap 15 center 24.01 top 24\nwall 1.5\nbase 3\nfoot 26\nstraight 28 26\n"
+  stderr = "bottle: line 3: a `center` can't be above its `top`\n"
+  with_tool(() => {
+    expect run_command("-w 1 -", input: design) == CommandResult { exit_code: 2, stderr }
+  })
+}
+
 test "bad input exits with 2" with scenarios {
   with_tool(() => {
     expect run_command("x")

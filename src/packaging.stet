@@ -1,5 +1,8 @@
 // What a bottle is sold with.
-import ./units { Length }
+import ./units { Grams, Length }
+
+// Its weight is on the bottle's axis at `center`, and it ends at `top`. Both are above the mouth.
+pub data Part { weight: Grams, center: Length, top: Length } where center <= top
 
 // These are its inside measurements.
 pub data Carton { height: Length, width: Length }

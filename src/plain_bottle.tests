@@ -2,6 +2,7 @@
 // that it checks. Lengths are in millimeters.
 import math { pi }
 import ./outline { Curve, Outline }
+import ./packaging { Part }
 
 const thickness = 0.01
 const dry_level = -1e6
@@ -9,7 +10,7 @@ const level_precision = 1e-8
 
 data Ring { height: F64, outer: F64, inner: F64 }
 
-pub type PlainBottle { foot_radius: F64, rings: List<Ring> }
+pub type PlainBottle { foot_radius: F64, rings: List<Ring>, parts: List<Part> = [] }
 
 pub fn PlainBottle.new(outline: Outline) -> PlainBottle {
   outside = outside_radii(outline)
@@ -70,6 +71,11 @@ pub fn share_of_flare(curve: Curve, rise: F64) -> F64 {
   }
 }
 
+// Returns the bottle with a part on it, if there is one.
+pub fn PlainBottle.wearing(self, part: Part?) -> PlainBottle {
+  if part is some(worn) { PlainBottle { ..self, parts: @parts + [worn] } } else { self }
+}
+
 fn Ring.glass(self) -> F64 { pi * (@outer.powi(2) - @inner.powi(2)) * thickness }
 
 pub fn PlainBottle.glass(self) -> F64 { @rings.sum(ring => ring.glass()) }
@@ -94,6 +100,19 @@ fn PlainBottle.turning_uphill(self, ring: Ring, level: F64, slope: F64) -> F64 {
   weight = 2.5 * ring.glass() + 0.85 * ring.perfume(level, slope)
   chord = 2.0 * ring.inner * (ring.wet_angle(level, slope) / 2.0).sin()
   weight * (@foot_radius - slope * ring.height) - 0.85 * chord.powi(3) / 12.0 * thickness
+}
+
+// The same for its parts. A ring's weight is in milligrams, so theirs is too.
+fn PlainBottle.parts_turning_uphill(self, slope: F64) -> F64 {
+  @parts.sum(part => {
+    height = F64(@rings.size + part.center) * thickness
+    1000.0 * F64(part.weight) * (@foot_radius - slope * height)
+  })
+}
+
+// Says whether it stands with this cap on, and also with it off.
+pub fn PlainBottle.stands_both_ways(self, cap: Part?, volume: F64, degrees: F64) -> Bool {
+  @stands(volume, degrees) and (cap is none or @wearing(cap).stands(volume, degrees))
 }
 
 // Says whether it stays on its foot with every amount of perfume, from none to this volume.
@@ -122,7 +141,7 @@ fn PlainBottle.stands_between(self, low: F64, high: F64, slope: F64) -> Bool {
     @turning_uphill(ring, worst_level.clamp(low, high), slope)
   })
 
-  if at_worst > 0.0 { return true }
+  if at_worst + @parts_turning_uphill(slope) > 0.0 { return true }
   middle = (low + high) / 2.0
   high - low > level_precision
     and @stands_between(middle, middle, slope)

@@ -86,7 +86,8 @@ fn best(design: Design, center: Center) -> Text {
 fn glass_weight(bottle: Measurement) -> F64 { F64(bottle.glass) / 1000.0 * glass_density }
 
 fn packed(design: Design, bottle: Measurement) -> Text {
-  grams = (glass_weight(bottle) + F64(design.volume) * perfume_density).to_fixed(1)
+  parts = F64(design.limits.cap?.weight else 0)
+  grams = (glass_weight(bottle) + parts + F64(design.volume) * perfume_density).to_fixed(1)
   "Packed, it is {bottle.tall} mm tall and {bottle.wide} mm wide, and weighs {grams} g.\n"
 }
 

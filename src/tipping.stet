@@ -1,6 +1,7 @@
 // How far a table can be tilted before a bottle's center of mass passes the edge of its foot.
 import math { pi }
 import ./crossing
+import ./packaging { Part }
 import ./pool { Body, Cavity, Pool }
 import ./slices { Slices }
 import ./units { Degrees }
@@ -9,16 +10,21 @@ import ./units { Degrees }
 pub const glass_density = 2.5
 pub const perfume_density = 0.85
 
+// Volumes here are in cubes with a side of a hundredth of a millimeter.
+const cubes_per_milliliter = 1e9
+
 // Angles here are in hundredths of a degree.
 const right_angle = 9000
 
 // Returns the steepest slope that the bottle stands on, with every amount of perfume from none to
-// this volume.
-pub fn steepest_slope(slices: Slices, volume: F64) -> Degrees {
+// this volume, and with its cap on or off.
+pub fn steepest_slope(slices: Slices, volume: F64, cap: Part? = none) -> Degrees {
   claim before TiltedBottle.worst_moment(_, most) { identical(most, volume) }
 
-  glass = glass_body(slices)
-  when_empty = rigid_limit(glass, slices.foot_radius)
+  foot_radius = slices.foot_radius
+  uncapped = glass_body(slices)
+  capped = with_part(uncapped, cap, slices.outer.size)
+  when_empty = min(rigid_limit(uncapped, foot_radius), rigid_limit(capped, foot_radius))
   if when_empty == 0 { return 0 }
 
   // The perfume runs downhill, so each angle needs its surfaces found anew. This is the slow part.
@@ -26,7 +32,7 @@ pub fn steepest_slope(slices: Slices, volume: F64) -> Degrees {
   cavity = Cavity(slices.inner)
   first_to_tip = crossing.find(1, when_empty, when_empty, angle => {
     slope = (F64(angle) / 100.0).to_radians().tan()
-    TiltedBottle { glass, cavity, foot_radius: slices.foot_radius, slope }.worst_moment(volume)
+    TiltedBottle { uncapped, capped, cavity, foot_radius, slope }.worst_moment(volume)
   })
 
   Degrees.units(first_to_tip - 1)
@@ -44,13 +50,27 @@ fn glass_body(slices: Slices) -> Body {
   glass
 }
 
+// A part counts as the volume of glass that weighs as much.
+fn with_part(glass: Body, part: Part?, mouth_height: Size) -> Body {
+  Part { weight, center, .. } = part else return glass
+  volume = F64(weight) / glass_density * cubes_per_milliliter
+  upward = volume * F64(mouth_height + center)
+  Body { volume: glass.volume + volume, upward: glass.upward + upward }
+}
+
 fn rigid_limit(glass: Body, foot_radius: F64) -> Int {
   degrees = foot_radius.atan2(glass.upward / glass.volume).to_degrees()
   (100.0 * degrees).floor().to_int(0, right_angle - 1) else panic("the glass is above its foot")
 }
 
-// `slope` is the tangent of the tilt.
-type TiltedBottle { glass: Body, cavity: read Cavity, foot_radius: F64, slope: F64 }
+// The two bodies are all that's solid, with the cap off and on. `slope` is the tangent of the tilt.
+type TiltedBottle {
+  uncapped: Body,
+  capped: Body,
+  cavity: read Cavity,
+  foot_radius: F64,
+  slope: F64,
+}
 
 // Returns the greatest moment that it comes across, which is negative only if no amount up to this
 // volume tips the bottle. The moment can have any number of peaks, so each span of levels is halved
@@ -100,9 +120,14 @@ spec fn is_cleared(level: Int) -> Bool {
 }
 
 // Returns how hard the bottle's weight turns it over the lower edge of its foot. It stands while
-// that's negative.
+// that's negative. Either way of having the cap can be the worse, since a cap that's still over the
+// foot holds the bottle down.
 fn TiltedBottle.moment(self, pool: Pool) -> F64 {
-  glass_density * @overhang(@glass) + perfume_density * @overhang(pool.perfume)
+  max(@moment_of(@uncapped, pool), @moment_of(@capped, pool))
+}
+
+fn TiltedBottle.moment_of(self, solid: Body, pool: Pool) -> F64 {
+  glass_density * @overhang(solid) + perfume_density * @overhang(pool.perfume)
 }
 
 // Returns a body's volume times how far beyond the foot a plumb line from its center meets the

@@ -58,6 +58,17 @@ test "a bottle that's worst when it's empty stands on the empty bottle's slope" 
   expect steepest_slope(slices, pi * 4.0 * 20.0 * 1e6).units == expected
 }
 
+// This is that bottle again, with 20 g at 30 mm above its mouth. Masses are in milligrams.
+test "a cap's weight is at its center, measured from the mouth" {
+  sections: List<Section> = [Section { curve: :straight, height: 6000, diameter: 2000 }]
+  slices = Slices(Outline { wall: 800, base: 100, foot: 2000, sections })
+  (outside, inside) = (2.5 * pi * 100.0 * 60.0, 2.5 * pi * 4.0 * 59.0)
+  upward = (outside * 30.0 - inside * 30.5 + 20_000.0 * 90.0) / (outside - inside + 20_000.0)
+  expected = (100.0 * (10.0 / upward).atan().to_degrees()).floor().to_int()
+  cap = Part { weight: 20, center: 3000, top: 5000 }
+  expect steepest_slope(slices, pi * 4.0 * 20.0 * 1e6, cap: cap).units == expected
+}
+
 test "a needle stands on no slope, and a coin on almost any" {
   expect steepest_slope(tube(1, 1, 10_000), 0.0) == 0
   expect steepest_slope(tube(1, units.max_length, 2), 1e9) == 89.99
@@ -71,7 +82,13 @@ test "no pool between two others has a moment above their ceiling, however jagge
   radii = sizes.flat_map(size => List.filled(3, F64(size) / 8.0))
   cavity = Cavity(radii)
   slope = (F64(steepness) + 1.0).powi(2) / 4096.0
-  bottle = TiltedBottle { glass: Body {}, cavity, foot_radius: F64(foot) / 8.0, slope }
+  bottle = TiltedBottle {
+    uncapped: Body {},
+    capped: Body {},
+    cavity,
+    foot_radius: F64(foot) / 8.0,
+    slope,
+  }
 
   lowest = cavity.drained(slope).level
   step = (cavity.settle(F64.infinity(), slope).level - lowest) / 64

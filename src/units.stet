@@ -16,6 +16,8 @@ pub type CubicMillimeters = Decimal(2)
 
 pub type Degrees = Decimal(2)
 
+pub type Grams = Decimal(2)
+
 pub fn millimeters(length: Length) -> Millimeters { Millimeters.units(length) }
 
 expect "{millimeters(1205)}" == "12.05"
