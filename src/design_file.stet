@@ -3,7 +3,7 @@ import system
 import ./design { Design, Dimension, Extent, OpenSection }
 import ./limits { Limits }
 import ./outline { Curve }
-import ./packaging { Carton, Part }
+import ./packaging { Carton, Part, Pump }
 import ./pattern { Range }
 import ./units { Degrees, Grams, Length, Milliliters, Millimeters, max_length, millimeters }
 
@@ -31,6 +31,7 @@ type Draft {
   volume: Milliliters? = none,
   headspace: Milliliters? = none,
   tilt: Degrees? = none,
+  pump: Pump? = none,
   cap: Part? = none,
   carton: Carton? = none,
   adjustable: List<Dimension> = [],
@@ -49,6 +50,14 @@ fn Draft.add_line(edit self, words: [Str]) {
     ["volume", amount] => set_once(edit @volume, "volume", read_volume(amount, 0.001))
     ["headspace", amount] => set_once(edit @headspace, "headspace", read_volume(amount, 0))
     ["tilt", angle] => set_once(edit @tilt, "tilt", read_angle(angle))
+    ["pump", weight, "center", center, "top", top, "bore", bore, "depth", depth] => {
+      part = read_part(weight, center, top)
+      set_once(edit @pump, "pump", Pump {
+        part,
+        bore: read_length(bore),
+        depth: read_length(depth),
+      })
+    }
     ["cap", weight, "center", center, "top", top] =>
       set_once(edit @cap, "cap", read_part(weight, center, top))
     ["carton", height, width] => {
@@ -83,6 +92,7 @@ fn expected_form(keyword: Str) -> Text {
   match keyword {
     "volume" | "headspace" => "expected `{keyword} MILLILITERS`"
     "tilt" => "expected `tilt DEGREES`"
+    "pump" => "expected `pump GRAMS center LENGTH top LENGTH bore LENGTH depth LENGTH`"
     "cap" => "expected `cap GRAMS center LENGTH top LENGTH`"
     "carton" => "expected `carton HEIGHT WIDTH`"
     "adjust" | "fit" => "expected `{keyword} NAME START from LEAST to MOST`"
@@ -129,7 +139,13 @@ fn Draft.finish(self) -> Design {
 
   Design {
     volume,
-    limits: Limits { capacity, tilt: required(@tilt, "tilt"), cap: @cap, carton: @carton },
+    limits: Limits {
+      capacity,
+      tilt: required(@tilt, "tilt"),
+      pump: @pump,
+      cap: @cap,
+      carton: @carton,
+    },
     adjustable: @adjustable,
     fitted: @fitted,
     wall: required(@wall, "wall"),

@@ -94,3 +94,21 @@ test "a weight is from 0.01 to 10000 grams, to two places" {
   expect packing_complaint("cap {weight} center 1 top 1")
     == "line 22: expected from 0.01 to 10000 grams, to at most two places"
 }
+
+test "a pump's numbers are checked" {
+  pump = "pump 6 center 4 top 14 bore 9 depth 18"
+  (before, after, said) = each(
+    ("center 4", "center 14", "accepted"),
+    ("center 4", "center 14.01", "line 22: a `center` can't be above its `top`"),
+    ("pump 6", "pump 0", "line 22: expected from 0.01 to 10000 grams, to at most two places"),
+    ("bore 9", "bore 0", "line 22: a length has to be from 0.01 to 10000.00 mm"),
+    ("18", "body", "line 22: `body` isn't a length in whole hundredths of a millimeter"),
+    ("18", "18\n{pump}", "line 23: there can be only one `pump` line"),
+    (
+      " depth 18",
+      "",
+      "line 22: expected `pump GRAMS center LENGTH top LENGTH bore LENGTH depth LENGTH`",
+    ),
+  )
+  expect packing_complaint(pump.replace(before, after)) == said
+}

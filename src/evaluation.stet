@@ -1,7 +1,7 @@
 // A worker's job: to measure one trial shape.
 import ./crossing
 import ./design { Design, Dimension }
-import ./limits { Measurement }
+import ./limits { Limits, Measurement }
 import ./pattern { Shape }
 import ./slices { Slices }
 import ./tipping
@@ -12,22 +12,24 @@ const cubes_per_cubic_millimeter = 1e6
 
 pub fn measure(design: Design, shape: Shape) -> Measurement {
   // It's tilted with up to the stated volume inside, and nothing in the headspace.
-  claim before tipping.steepest_slope(_, volume, _) {
+  claim before tipping.steepest_slope(_, volume, _, _) {
     identical(volume, F64(design.volume.units) * 1e6)
   }
 
+  Limits { pump, cap, .. } = design.limits
   (fitted, slices) = fit(design, shape)
   outline = design.outline(shape, fitted)
   glass = CubicMillimeters.units(rounded_down(100.0 * slices.glass() / cubes_per_cubic_millimeter))
   capacity = Milliliters.units(rounded_down(slices.capacity() / cubes_per_cubic_millimeter))
-  tall = Millimeters.units(outline.height() + (design.limits.cap?.top else 0))
+  bore = pump.map(inserted => Millimeters.units(slices.bore(inserted.depth)))
+  tall = Millimeters.units(outline.height() + max(pump?.part.top else 0, cap?.top else 0))
   wide = millimeters(outline.width())
-  var bottle = Measurement { glass, capacity, tall, wide, tilt: none, fitted }
+  var bottle = Measurement { glass, capacity, bore, tall, wide, tilt: none, fitted }
 
   // Until it has a tilt, a bottle that meets every other limit is said to tip.
   if design.limits.verdict(bottle) is :tips {
     volume = F64(design.volume.units) * cubes_per_cubic_millimeter
-    bottle.tilt = tipping.steepest_slope(slices, volume, design.limits.cap)
+    bottle.tilt = tipping.steepest_slope(slices, volume, pump?.part, cap)
   }
 
   bottle

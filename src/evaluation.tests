@@ -2,7 +2,7 @@ import ./design { Extent, OpenSection }
 import ./design_file
 import ./limits { Limits }
 import ./outline { Curve, Outline, Section }
-import ./packaging { Part }
+import ./packaging { Part, Pump }
 import ./pattern { Range }
 import ./plain_bottle { PlainBottle }
 import ./units { Grams, millimeters }
@@ -63,13 +63,13 @@ test "any curve's height or diameter is fitted as a scan would fit it, from any 
 }
 
 // Fills this share of the bottle, and leaves the rest as headspace.
-fn expect_as_modeled(outline: Outline, percent_full: Int, cap: Part? = none) {
-  model = PlainBottle(outline)
+fn expect_as_modeled(outline: Outline, percent_full: Int, pump: Pump? = none, cap: Part? = none) {
+  model = PlainBottle(outline).wearing(pump?.part)
   room = model.capacity().floor().to_int() else panic("a capacity is finite")
   volume = max(room * percent_full / 100, 1)
   design = Design {
     volume: Milliliters.units(volume),
-    limits: Limits { capacity: Milliliters.units(max(room, volume)), tilt: 0, cap },
+    limits: Limits { capacity: Milliliters.units(max(room, volume)), tilt: 0, pump, cap },
     adjustable: [],
     fitted: none,
     wall: :fixed(outline.wall),
@@ -85,7 +85,12 @@ fn expect_as_modeled(outline: Outline, percent_full: Int, cap: Part? = none) {
   bottle = measure(design, [])
   expect bottle.capacity.units == room
   expect bottle.glass.units == (100.0 * model.glass()).floor().to_int()
-  expect (bottle.tilt is none) == (room == 0)
+
+  // The model works in millimeters, in which a whole hundredth can come out a hair short.
+  bore = pump.map(inserted => 100.0 * model.bore(F64(inserted.depth) / 100.0) + 1e-9)
+  expect bottle.bore.map(found => F64(found.units)) == bore.map(exact => exact.floor())
+  is_too_tight = pump is some(inserted) and bore is some(exact) and exact < F64(inserted.bore)
+  expect (bottle.tilt is none) == (room == 0 or is_too_tight)
 
   tilt = F64(bottle.tilt else return)
   expect model.stands_both_ways(cap, F64(volume), tilt)
@@ -182,4 +187,19 @@ test "a dish stands on its slope with its cap on or off, and on no steeper one" 
   ]
   outline = Outline { wall: 5, base: 8, foot: 20 + spread(foot) / 4, sections }
   expect_as_modeled(outline, 101 - percent_empty, cap: light_part(cap))
+}
+
+test "any bottle with a pump, and with a cap or none, measures as the plain model does" (
+  wall: Thickness,
+  foot: u8,
+  parts: [DrawnSection; 3],
+  pump: ((u8, u8), Height),
+  cap: (u8, u8),
+  percent_empty: Percent,
+) {
+  sections =
+    parts.map(((curve, height, width)) => Section { curve, height, diameter: spread(width) })
+  outline = Outline { wall, base: 1, foot: spread(foot), sections }
+  inserted = Pump { part: light_part(pump.0), bore: 100, depth: pump.1 }
+  expect_as_modeled(outline, 101 - percent_empty, inserted, each(none, light_part(cap)))
 }

@@ -1,11 +1,12 @@
 // What a bottle has to achieve, and which of two bottles is the better.
-import ./packaging { Carton, Part }
+import ./packaging { Carton, Part, Pump }
 import ./units { CubicMillimeters, Degrees, Length, Milliliters, Millimeters, millimeters }
 
 pub data Measurement {
   glass: CubicMillimeters,
   capacity: Milliliters,
-  tall: Millimeters,  // This includes what stands above the mouth.
+  bore: Millimeters? = none,  // This is measured only for a pump.
+  tall: Millimeters,          // This includes what stands above the mouth.
   wide: Millimeters,
   // The steepest slope that it stands on. That's slow to find, so a bottle that misses another
   // limit has none.
@@ -15,17 +16,26 @@ pub data Measurement {
 }
 
 // The least capacity and tilt that will do, and what the bottle is sold with.
-pub data Limits { capacity: Milliliters, tilt: Degrees, cap: Part? = none, carton: Carton? = none }
+pub data Limits {
+  capacity: Milliliters,
+  tilt: Degrees,
+  pump: Pump? = none,
+  cap: Part? = none,
+  carton: Carton? = none,
+}
 
-pub fn Limits.has_packaging(self) -> Bool { @cap is not none or @carton is not none }
+pub fn Limits.has_packaging(self) -> Bool {
+  @pump is not none or @cap is not none or @carton is not none
+}
 
 // Later cases are better.
-pub type Verdict = too_small | too_tall | too_wide | tips | meets
+pub type Verdict = too_small | too_tight | too_tall | too_wide | tips | meets
 
 pub fn Limits.verdict(self, bottle: Measurement) -> Verdict {
   claim (result is :meets) == @are_met_by(bottle)
 
   if bottle.capacity < @capacity { return :too_small }
+  if @pump is some(pump) and (bottle.bore else 0) < millimeters(pump.bore) { return :too_tight }
   if @carton is some(carton) {
     if bottle.tall > millimeters(carton.height) { return :too_tall }
     if bottle.wide > millimeters(carton.width) { return :too_wide }
@@ -47,6 +57,7 @@ pub fn Limits.prefers(self, challenger: Measurement, holder: Measurement) -> Boo
   if verdict != @verdict(holder) { return Int(verdict) > Int(@verdict(holder)) }
   match verdict {
     :too_small => challenger.capacity > holder.capacity
+    :too_tight => (challenger.bore else 0) > (holder.bore else 0)
     :too_tall => challenger.tall < holder.tall
     :too_wide => challenger.wide < holder.wide
     :tips => (challenger.tilt else 0) > (holder.tilt else 0)
@@ -61,6 +72,7 @@ pub spec fn Limits.are_met_by(self, bottle: Measurement) -> Bool {
 // It meets every limit but the tilt.
 pub spec fn Limits.apart_from_tilt_are_met_by(self, bottle: Measurement) -> Bool {
   bottle.capacity >= @capacity
+    and (if @pump is some(pump) { bottle.bore is some(bore) and bore.units >= pump.bore })
     and if @carton is some(carton) {
       bottle.tall.units <= carton.height and bottle.wide.units <= carton.width
     }

@@ -1,9 +1,17 @@
-const limits = Limits { capacity: 50, tilt: 20, carton: Carton { height: 6000, width: 4000 } }
-const just_enough = Measurement { glass: 30, capacity: 50, tall: 60, wide: 40, tilt: 20 }
+const limits = Limits {
+  capacity: 50,
+  tilt: 20,
+  pump: Pump { part: Part { weight: 6, center: 400, top: 1400 }, bore: 900, depth: 1800 },
+  carton: Carton { height: 6000, width: 4000 },
+}
+
+const just_enough = Measurement { glass: 30, capacity: 50, bore: 9, tall: 60, wide: 40, tilt: 20 }
 
 test "a limit is met exactly at its value" {
   expect limits.verdict(just_enough) == :meets
   expect limits.verdict(Measurement { ..just_enough, capacity: 49.999 }) == :too_small
+  expect limits.verdict(Measurement { ..just_enough, bore: 8.99 }) == :too_tight
+  expect limits.verdict(Measurement { ..just_enough, bore: none }) == :too_tight
   expect limits.verdict(Measurement { ..just_enough, tall: 60.01 }) == :too_tall
   expect limits.verdict(Measurement { ..just_enough, wide: 40.01 }) == :too_wide
   expect limits.verdict(Measurement { ..just_enough, tilt: 19.99 }) == :tips
@@ -12,15 +20,17 @@ test "a limit is met exactly at its value" {
 
 test "bottles are ranked by the first limit that they miss, and only then by glass" {
   worst_first = [
-    Measurement { glass: 1, capacity: 10, tall: 10, wide: 10, tilt: none },
-    Measurement { glass: 2, capacity: 49, tall: 99, wide: 99, tilt: none },
-    Measurement { glass: 1, capacity: 90, tall: 62, wide: 10, tilt: none },
-    Measurement { glass: 2, capacity: 50, tall: 61, wide: 99, tilt: none },
-    Measurement { glass: 1, capacity: 90, tall: 10, wide: 42, tilt: none },
-    Measurement { glass: 2, capacity: 50, tall: 60, wide: 41, tilt: none },
-    Measurement { glass: 3, capacity: 90, tall: 10, wide: 10, tilt: 5 },
-    Measurement { glass: 4, capacity: 50, tall: 60, wide: 40, tilt: 19 },
-    Measurement { glass: 31, capacity: 90, tall: 10, wide: 10, tilt: 45 },
+    Measurement { glass: 1, capacity: 10, bore: 20, tall: 10, wide: 10, tilt: none },
+    Measurement { glass: 2, capacity: 49, bore: 0, tall: 99, wide: 99, tilt: none },
+    Measurement { glass: 1, capacity: 90, bore: 0, tall: 10, wide: 10, tilt: none },
+    Measurement { glass: 2, capacity: 50, bore: 8, tall: 99, wide: 99, tilt: none },
+    Measurement { glass: 1, capacity: 90, bore: 20, tall: 62, wide: 10, tilt: none },
+    Measurement { glass: 2, capacity: 50, bore: 9, tall: 61, wide: 99, tilt: none },
+    Measurement { glass: 1, capacity: 90, bore: 20, tall: 10, wide: 42, tilt: none },
+    Measurement { glass: 2, capacity: 50, bore: 9, tall: 60, wide: 41, tilt: none },
+    Measurement { glass: 3, capacity: 90, bore: 20, tall: 10, wide: 10, tilt: 5 },
+    Measurement { glass: 4, capacity: 50, bore: 9, tall: 60, wide: 40, tilt: 19 },
+    Measurement { glass: 31, capacity: 90, bore: 20, tall: 10, wide: 10, tilt: 45 },
     just_enough,
   ]
   for i, challenger in worst_first {

@@ -82,6 +82,12 @@ pub fn PlainBottle.glass(self) -> F64 { @rings.sum(ring => ring.glass()) }
 
 pub fn PlainBottle.capacity(self) -> F64 { @rings.sum(ring => pi * ring.inner.powi(2) * thickness) }
 
+pub fn PlainBottle.bore(self, depth: F64) -> F64 {
+  mouth = F64(@rings.size) * thickness
+  reached = @rings.filter(ring => mouth - ring.height <= depth)
+  reached.map(ring => 2.0 * ring.inner).min() else panic("a pump reaches the top ring")
+}
+
 // Returns the angle that the wet part of the ring spans, under a surface that crosses the axis at
 // this level.
 fn Ring.wet_angle(self, level: F64, slope: F64) -> F64 {

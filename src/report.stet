@@ -29,6 +29,7 @@ fn history(design: Design, search: Search) -> Text {
   for dimension in design.adjustable { heading.push(dimension.name) }
   if design.fitted is some(dimension) { heading.push(dimension.name) }
   heading.push("holds ml")
+  if design.limits.pump is not none { heading.push("bore mm") }
   if design.limits.carton is not none { heading.append(["tall mm", "wide mm"]) }
   heading.append(["tilt", "glass mm³"])
 
@@ -44,6 +45,7 @@ fn history_row(design: Design, center: Center) -> List<Text> {
   for size in center.shape { row.push("{millimeters(size)}") }
   if bottle.fitted is some(size) { row.push("{millimeters(size)}") }
   row.push("{bottle.capacity}")
+  if bottle.bore is some(bore) { row.push("{bore}") }
   if design.limits.carton is not none { row.append(["{bottle.tall}", "{bottle.wide}"]) }
   row.push(if bottle.tilt is some(tilt) { "{tilt}" } else { "-" })
   row.push("{bottle.glass}")
@@ -53,6 +55,7 @@ fn history_row(design: Design, center: Center) -> List<Text> {
 
 table fault(verdict: Verdict) -> Str? {
   :too_small => "too small"
+  :too_tight => "too tight"
   :too_tall  => "too tall"
   :too_wide  => "too wide"
   :tips      => "tips"
@@ -86,7 +89,7 @@ fn best(design: Design, center: Center) -> Text {
 fn glass_weight(bottle: Measurement) -> F64 { F64(bottle.glass) / 1000.0 * glass_density }
 
 fn packed(design: Design, bottle: Measurement) -> Text {
-  parts = F64(design.limits.cap?.weight else 0)
+  parts = F64((design.limits.pump?.part.weight else 0) + (design.limits.cap?.weight else 0))
   grams = (glass_weight(bottle) + parts + F64(design.volume) * perfume_density).to_fixed(1)
   "Packed, it is {bottle.tall} mm tall and {bottle.wide} mm wide, and weighs {grams} g.\n"
 }
@@ -108,6 +111,8 @@ fn design_lines(outline: Outline) -> Text {
 fn nearest_miss(limits: Limits, bottle: Measurement) -> Text {
   shortfall = match limits.verdict(bottle) {
     :too_small => "holds {bottle.capacity} ml, and has to hold {limits.capacity}"
+    :too_tight if bottle.bore is some(bore) and limits.pump is some(pump) =>
+      "has a bore of {bore} mm, and the pump needs {millimeters(pump.bore)}"
     :too_tall if limits.carton is some(carton) =>
       "is {bottle.tall} mm tall, and the carton takes {millimeters(carton.height)}"
     :too_wide if limits.carton is some(carton) =>

@@ -4,6 +4,9 @@ import math { pi }
 import ./outline { Outline }
 import ./units { Length }
 
+// Floating point can leave a diameter this far short, which would round a whole one down by 1.
+const float_error = 1e-9
+
 // Each list has a radius for each slice, from the foot up. Solid glass has an inner radius of 0.
 pub data Slices { foot_radius: F64, outer: List<F64>, inner: List<F64> }
 
@@ -21,6 +24,13 @@ pub fn Slices.new(outline: Outline) -> Slices {
 pub fn Slices.capacity(self) -> F64 { pi * math.dot(@inner, @inner) }
 
 pub fn Slices.glass(self) -> F64 { pi * math.dot(@outer, @outer) - @capacity() }
+
+// Returns the least inside diameter within this depth of the mouth, rounded down. The lowest slice
+// is solid, so that's 0 for a depth that's more than the bottle's.
+pub fn Slices.bore(self, depth: Length) -> Int {
+  narrowest = @inner.last_items(depth).min() else panic("a bottle has a slice")
+  (2.0 * narrowest + float_error).floor().to_int() else panic("a radius is finite")
+}
 
 // An outline is narrowest at the end of a section, and where it's level there, the middle of the
 // nearest slice is far wider. So the wall is set in from these radii, in which the slice above each

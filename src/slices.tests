@@ -53,6 +53,26 @@ test "room below a closed waist doesn't count" {
   expect bottle(200, 1, 4000, [(:straight, 1000, 300)]).capacity() == 0.0
 }
 
+test "the bore is the narrowest place that a depth reaches, and 0 in solid glass" {
+  // Its waist is 2 mm narrower than its mouth, and 15 mm below it. Its base is 25 mm below it.
+  slices =
+    bottle(200, 500, 3000, [(:ogee, 1500, 1000), (:ogee, 1000, 1200), (:straight, 500, 1200)])
+  expect slices.bore(1) == 800 and slices.bore(300) == 800
+  expect slices.bore(1500) == 600 and slices.bore(2500) == 600
+  expect slices.bore(each(2501, 3000, 3001, units.max_length)) == 0
+
+  sealed = bottle(200, 1, 4000, [(:straight, 1000, 300), (:straight, 1000, 4000)])
+  expect sealed.bore(1000) == 0
+}
+
+// Its side is 4 across for 3 up, so its wall is 2.5 mm wide. Every third slice's bore is whole.
+test "a funnel's bore is rounded down, but not below a whole hundredth that it has exactly" {
+  slices = bottle(150, 1, 1000, [(:straight, 500, 1000), (:straight, 1500, 5000)])
+  for depth in 1..=1300 {
+    expect slices.bore(depth) == (3 * (5000 - 500) - 8 * depth + 4) / 3
+  }
+}
+
 fn plain_inset(outer: [F64], wall: Int) -> List<F64> {
   List.filled_by(outer.size, i => {
     var least = F64.infinity()

@@ -17,12 +17,17 @@ const cubes_per_milliliter = 1e9
 const right_angle = 9000
 
 // Returns the steepest slope that the bottle stands on, with every amount of perfume from none to
-// this volume, and with its cap on or off.
-pub fn steepest_slope(slices: Slices, volume: F64, cap: Part? = none) -> Degrees {
+// this volume, with its pump in, and with its cap on or off.
+pub fn steepest_slope(
+  slices: Slices,
+  volume: F64,
+  pump: Part? = none,
+  cap: Part? = none,
+) -> Degrees {
   claim before TiltedBottle.worst_moment(_, most) { identical(most, volume) }
 
   foot_radius = slices.foot_radius
-  uncapped = glass_body(slices)
+  uncapped = with_part(glass_body(slices), pump, slices.outer.size)
   capped = with_part(uncapped, cap, slices.outer.size)
   when_empty = min(rigid_limit(uncapped, foot_radius), rigid_limit(capped, foot_radius))
   if when_empty == 0 { return 0 }
