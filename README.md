@@ -42,14 +42,46 @@ worst amount, from none to the stated volume. More than that doesn't count, what
 Give a `fit` line if you can. Without one, the search stops soon after the bottle has no room to
 spare, since a single nudge can't trade height for width.
 
+## A pump, a cap and a carton
+[designs/packed_flask.txt](designs/packed_flask.txt) is the flask as it's sold. It adds these three
+lines. Each is optional, and may come once, anywhere.
+
+| Line | Meaning |
+|-|-|
+| `pump 6 center 4 top 14 bore 9 depth 18` | A pump of 6 g, whose weight is on the axis 4 mm above the mouth, and which ends 14 mm above it. It reaches 18 mm down, and needs an opening of 9 mm all that way. |
+| `cap 15 center 10 top 24` | A cap of 15 g, whose weight is 10 mm above the mouth, and which ends 24 mm above it. |
+| `carton 90 50` | The carton's inside height and width. |
+
+A weight is from 0.01 to 10000 grams, with at most two places. These lengths are never names, and a
+`center` can't be above its `top`.
+
+The pump is always in, and the tilt is the steepest slope that the bottle stands on with its cap
+both on and off. A cap makes a tall bottle tip sooner, but can hold a wide dish down. So the packed
+flask keeps a foot of about 34 mm, where the bare one gets down to about 24, and ends with about 58
+to 61 g of glass.
+
+| The history's column | Given | What it is |
+|-|-|-|
+| `bore mm` | a pump | The least inside diameter within `depth` of the mouth, rounded down. It's 0 if the pump reaches solid glass. |
+| `tall mm` | a carton | The glass's height plus the greater `top`, if any. |
+| `wide mm` | a carton | The greatest diameter in the outline, foot included. |
+
+With any of the three lines, a best outline's report ends with its packed height and width, and the
+weight of its glass, pump, cap and stated volume of perfume. The drawing shows only the glass.
+
 ## Limits
 - A fitted dimension is the least that holds the volume and headspace, and never grows to stop the
-  bottle from tipping. So fit a height, and not the foot.
-- Any opening will do, even a bore of 0.01 mm. It's your ranges that keep a mouth wide enough.
-- Your start may miss a limit. The search then moves to nearer misses, by volume first and then by
-  tilt, and calls none of them best. Closed bottles all hold nothing, so it may give up on one.
-- A tilted bottle spills nothing, as if it were stoppered. Only its glass and perfume are weighed,
-  so leave a margin for a heavy cap.
+  bottle from tipping or to take the pump. So fit a height, and not the foot or the neck.
+- Without a pump, any opening will do, even a bore of 0.01 mm. It's then your ranges that keep a
+  mouth wide enough.
+- Your start may miss a limit. The search then moves to nearer misses, and calls none of them best.
+  A miss is marked with the first of `too small`, `too tight`, `too tall`, `too wide` and `tips` that
+  applies, and a later one is nearer. Meeting a limit exactly is enough. Only a shape that meets the
+  first four is tilted. Closed bottles all hold nothing, and pumps that reach solid glass all have
+  no bore, so the search may give up on either.
+- A tilted bottle spills nothing, as if it were stoppered.
+- A pump and a cap have no width, and the pump takes no room from the capacity. So allow for them in
+  the carton and the headspace.
 - Bottles are round. They hold at least their volume and headspace, and may hold more.
 - Each length is at most 10 m, and their sum has no limit. A worker needs about 5 MB of memory for
   each meter of height.

@@ -1,6 +1,6 @@
 #!/bin/sh
 # Runs a design with the greatest lengths that are allowed, a huge one that's worst when it's
-# partly used, and one with many dimensions.
+# partly used, one with the largest pump and cap, and one with many dimensions.
 set -eu
 
 "$PROGRAM" - > vat <<END
@@ -30,6 +30,27 @@ dome 600 1500
 straight 800 1500
 END
 grep -q 'stands on a slope of 16\.82 degrees' squat
+
+# Packed, it's taller than any one length may be, and so than any carton.
+cat > tower <<END
+volume 700000000
+tilt 10
+pump 10000 center 10000 top 10000 bore 8000 depth 10000
+cap 10000 center 10000 top 10000
+wall 1000
+base 1000
+foot 10000
+straight 10000 10000
+straight 10000 10000
+END
+"$PROGRAM" tower > packed
+grep -q '^Packed, it is 30000.00 mm tall and 10000.00 mm wide' packed
+
+echo 'carton 10000 10000' >> tower
+status=0
+"$PROGRAM" tower > boxed || status=$?
+[ "$status" -eq 1 ]
+grep -q '^The nearest is 30000.00 mm tall, and the carton takes 10000.00.$' boxed
 
 {
   printf 'volume 100\ntilt 20\nwall 2\nbase 4\nfoot 40\nfit stretch 5 from 0.01 to 60\n'
