@@ -89,6 +89,7 @@ weight of its glass, pump, cap and stated volume of perfume. The drawing shows o
 
 ## What's proved
 Of the coordinator (src/search.stet), for results in any order. It takes their measurements on trust.
+The limits are the capacity, the tilt, the pump's bore and the carton's height and width.
 - The best shape is replaced only by one whose measurements meet every limit and show less glass,
   and such a result always replaces it. No result meets the limits with less glass than the best.
 - A result from around an abandoned shape never shrinks a step. If it's a failure, it leaves the
@@ -112,7 +113,15 @@ Of the code around it, one function at a time:
 - The trial that a worker is given is a new shape, and names the center that it's a nudge of. What
   a worker hands in reaches the search once, and unchanged.
 - A worker that carries out a trial measures its shape once, and hands in that measurement once.
-- The most that a bottle is tilted with is the design's volume, without the headspace.
+- If a shape's measurement meets the limits, its outline goes into the carton with the pump and the
+  cap on top. One that goes in is never called too tall or too wide.
+- The bore is measured to the pump's own depth, and no slice within that depth is narrower, to within
+  1e-10 mm. Working out the slices, that their radii are from 0 to 10 m as the proof supposes, and
+  that the bore is no less than it should be, are only tested.
+- A bottle is tilted just when it meets every other limit, and with the design's own pump and cap.
+  The most that it's tilted with is the design's volume, without the headspace.
+- At one slope and one level of perfume, a bottle is seen to stand just when it does both with its
+  cap and without. Adding their weights to the glass is only tested.
 - At each slope that's tried, a bottle is said to stand only if every level of perfume from empty to
   filled was seen to stand, or lies in a span that a bound showed to be safe. It's said to tip only
   if it was seen to, at a level no higher than the filled one. The bound, the levels of empty and
@@ -126,16 +135,16 @@ Of the code around it, one function at a time:
   holds up no other, and that the search ends. These run in simulated time and many orders, and
   against a schedule in which no worker idles. A script counts the built program's busy threads,
   with `--workers` and without, where there's a /proc.
-- The measurements, and so that the best outline really holds its volume and stands on its slope.
-  They use floating point, and are compared with textbook solids, and to the last printed place with
-  a plain model of small generated bottles (src/plain_bottle.tests), which covers every amount of
-  perfume. That model is sliced too, so the wall is also compared with the outline as it's drawn, to
-  within a slice. Slicing can move a capacity by a slice's worth, which is 0.02 ml in a bottle that's
-  50 mm across.
+- The measurements, and so that the best outline really holds its volume, takes its pump and stands
+  on its slope. They use floating point, and are compared with textbook solids, and to the last
+  printed place with a plain model of small generated bottles (src/plain_bottle.tests), which covers
+  every amount of perfume, with the cap on and off. That model is sliced too, so the wall is also
+  compared with the outline as it's drawn, to within a slice. Slicing can move a capacity by a
+  slice's worth, which is 0.02 ml in a bottle that's 50 mm across.
 - The first steps, how they grow after a success, and which of two shapes that miss a limit is better.
 - The fitted dimension: that it's the least that holds enough, and stays in its range.
-- Reading a design, and printing the report. A printed history is compared with the plain model row
-  by row, and a printed outline is read back and measured again.
+- Reading a design, and printing the report, with its packed size and weight. A printed history is
+  compared with the plain model row by row, and a printed outline is read back and measured again.
 
 ## What's checked as it runs
 A result is taken only for a shape that's being measured, and so only once. That, and any index or

@@ -2,6 +2,8 @@
 import ./crossing
 import ./design { Design, Dimension }
 import ./limits { Limits, Measurement }
+import ./outline { Outline }
+import ./packaging { Carton }
 import ./pattern { Shape }
 import ./slices { Slices }
 import ./tipping
@@ -14,6 +16,30 @@ pub fn measure(design: Design, shape: Shape) -> Measurement {
   // It's tilted with up to the stated volume inside, and nothing in the headspace.
   claim before tipping.steepest_slope(_, volume, _, _) {
     identical(volume, F64(design.volume.units) * 1e6)
+  }
+
+  // It's tilted with the design's pump and cap, whenever it meets every other limit.
+  claim before tipping.steepest_slope(_, _, inserted, worn) {
+    inserted == design.limits.pump?.part and worn == design.limits.cap
+  }
+
+  claim (result.tilt is not none) == design.limits.apart_from_tilt_are_met_by(result)
+  claim if result.tilt is some(tilt) { tipping.steepest_slope returned tilt }
+
+  // The bore is that of the pump's own depth.
+  claim if design.limits.pump is some(inserted) {
+    result.bore is some(found) and Slices.bore(depth: inserted.depth) returned found.units
+  }
+
+  // No part of a bottle that meets the limits sticks out of its carton.
+  claim if design.limits.are_met_by(result) and design.limits.carton is some(carton) {
+    goes_into(carton, design.outline(shape, result.fitted), design.limits)
+  }
+
+  // And one that goes in is never called too tall or too wide.
+  claim if design.limits.carton is some(carton)
+      and design.limits.verdict(result) is :too_tall | :too_wide {
+    not goes_into(carton, design.outline(shape, result.fitted), design.limits)
   }
 
   Limits { pump, cap, .. } = design.limits
@@ -33,6 +59,15 @@ pub fn measure(design: Design, shape: Shape) -> Measurement {
   }
 
   bottle
+}
+
+spec fn goes_into(carton: Carton, outline: Outline, limits: Limits) -> Bool {
+  room_above = carton.height - outline.sections.sum(section => section.height)
+  room_above >= 0
+    and (if limits.pump is some(pump) { pump.part.top <= room_above })
+    and (if limits.cap is some(cap) { cap.top <= room_above })
+    and outline.foot <= carton.width
+    and every section in outline.sections { section.diameter <= carton.width }
 }
 
 // Slices the shape with its fitted dimension at the least size that holds enough, or else its most.

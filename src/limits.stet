@@ -33,6 +33,7 @@ pub type Verdict = too_small | too_tight | too_tall | too_wide | tips | meets
 
 pub fn Limits.verdict(self, bottle: Measurement) -> Verdict {
   claim (result is :meets) == @are_met_by(bottle)
+  claim (result is :tips | :meets) == @apart_from_tilt_are_met_by(bottle)
 
   if bottle.capacity < @capacity { return :too_small }
   if @pump is some(pump) and (bottle.bore else 0) < millimeters(pump.bore) { return :too_tight }

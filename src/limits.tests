@@ -37,3 +37,12 @@ test "bottles are ranked by the first limit that they miss, and only then by gla
     for j, holder in worst_first { expect limits.prefers(challenger, holder) == (i > j) }
   }
 }
+
+test "of two misses that are as near, the earlier stays, even if it has more glass" {
+  miss = each(
+    Measurement { ..just_enough, bore: 8, tilt: none },
+    Measurement { ..just_enough, tall: 61, tilt: none },
+    Measurement { ..just_enough, wide: 41, tilt: none },
+  )
+  expect not limits.prefers(Measurement { ..miss, glass: 1 }, miss)
+}

@@ -22,6 +22,9 @@ pub fn Outline.height(self) -> Int { @sections.sum(section => section.height) }
 
 // Returns the greatest diameter. No curve swings out beyond its ends.
 pub fn Outline.width(self) -> Length {
+  claim @foot <= result and every section in @sections { section.diameter <= result }
+  claim result == @foot or any section in @sections { section.diameter == result }
+
   var widest = @foot
   for section in @sections { widest = max(widest, section.diameter) }
   widest

@@ -28,6 +28,11 @@ pub fn Slices.glass(self) -> F64 { pi * math.dot(@outer, @outer) - @capacity() }
 // Returns the least inside diameter within this depth of the mouth, rounded down. The lowest slice
 // is solid, so that's 0 for a depth that's more than the bottle's.
 pub fn Slices.bore(self, depth: Length) -> Int {
+  // No slice that the pump reaches is narrower.
+  claim every radius in @inner.last_items(depth) {
+    if 0.0 <= radius <= 1e6 { F64(result) <= 2.0 * radius + 1e-8 }
+  }
+
   narrowest = @inner.last_items(depth).min() else panic("a bottle has a slice")
   (2.0 * narrowest + float_error).floor().to_int() else panic("a radius is finite")
 }

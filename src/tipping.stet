@@ -128,6 +128,9 @@ spec fn is_cleared(level: Int) -> Bool {
 // that's negative. Either way of having the cap can be the worse, since a cap that's still over the
 // foot holds the bottle down.
 fn TiltedBottle.moment(self, pool: Pool) -> F64 {
+  // It's said to stand just when it stands both ways.
+  claim (result < 0.0) == (@moment_of(@uncapped, pool) < 0.0 and @moment_of(@capped, pool) < 0.0)
+
   max(@moment_of(@uncapped, pool), @moment_of(@capped, pool))
 }
 
