@@ -1,7 +1,9 @@
 # Notes
 
 ## Open questions
-None.
+- What should `round` do with a range whose ends aren't multiples of the unit? The ticket doesn't
+  say, and its nearest multiple can then be outside the range, against rule 4. For now the range
+  wins: a start goes to the nearest multiple inside it, and a range that has none is bad input.
 
 ## Rules that must always hold
 1. My best shape is replaced only by one that meets every limit, partly used too, and uses less glass.
@@ -16,12 +18,16 @@ None.
 8. A bottle really stands on the slope that's printed for it, with its pump in and its cap on or off,
    however much of its perfume has been used. On 0.01 degree more, some such state tips it.
 9. The outline that's printed really takes my pump and goes into my carton.
+10. With a `round` line, every size that the program chooses is a multiple of my unit.
+11. The measurements that are printed are those of the rounded bottle, and it's called best only if
+    it meets every limit.
 
 ## Other rules
-- A direction's first step is a quarter of its dimension's range. A failure cuts it to half of the
-  nudge that failed, down to 0.01 mm.
+- A direction's first step is a quarter of its dimension's range, as that's written. A failure cuts
+  it to half of the nudge that failed. Each step and half is rounded down to whole units, and is at
+  least one. Without a `round` line, the unit is 0.01 mm.
 - A success, even a late one, raises every step to at least the winning nudge, and its own to twice that.
-- A step stops at the end of its range, and is halved to pass over a shape that has been tried.
+- A step stops at the last multiple in its range, and is halved to pass over a shape that has been tried.
 - When the queue runs dry, shorter nudges are queued before the longer ones have failed.
 - A trial that's running isn't withdrawn, and wins if it beats the shape that's current when it ends.
 - On a tie, the earlier shape stays.
@@ -30,5 +36,5 @@ None.
   and so has one that's longer than the bottle.
 - The packed weight is added up first, and then rounded to the nearest 0.1 g.
 - Where the outline is no wider than two walls, the bottle is closed, and all that's below is solid glass.
-- A fitted dimension that can't make the bottle hold enough takes its largest size.
+- A fitted dimension that can't make the bottle hold enough takes the largest multiple in its range.
 - A dimension that the outline doesn't use is refused, and so is fitting the wall or the base.
