@@ -15,6 +15,7 @@ pub data OpenSection { curve: Curve, height: Extent, diameter: Extent }
 pub data Design {
   volume: Milliliters,  // The limits ask for this and the headspace.
   limits: Limits,
+  unit: Length = 1,  // Every size that the program chooses is a multiple of this.
   adjustable: List<Dimension>,
   // This one isn't searched. Each trial makes it just large enough for the bottle to hold enough.
   fitted: Dimension?,

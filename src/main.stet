@@ -25,16 +25,17 @@ claim before workers.run(_, count, _) {
 }
 
 fn tune(design: Design, worker_count: WorkerCount) -> Search {
-  // The search gets the designer's limits, ranges and start, with that shape's own measurement.
-  claim before Search.new(limits, ranges, shape, measurement) {
+  // The search gets the design's limits, ranges, unit and start, with that shape's own measurement.
+  claim before Search.new(limits, ranges, unit, shape, measurement) {
     limits == design.limits
       and ranges == design.adjustable.map(dimension => dimension.range)
+      and unit == design.unit
       and shape == design.adjustable.map(dimension => dimension.start)
       and measure(design, shape) returned measurement
   }
 
   start = design.start()
-  search = Search(design.limits, design.ranges(), start, measure(design, start))
+  search = Search(design.limits, design.ranges(), design.unit, start, measure(design, start))
   workers.run(search, worker_count, shape => {
     claim measure.calls.size == 1 and measure(design, shape) returned result
 

@@ -1,5 +1,5 @@
 // The pattern of a pattern search: the shapes that differ from a center in just one dimension.
-import ./units { Length }
+import ./units { Length, max_length }
 
 // A size for each adjustable dimension.
 pub type Shape = List<Length>
@@ -9,42 +9,49 @@ pub data Range { least: Length, most: Length } where least <= most
 // Direction 2n makes dimension n smaller, and direction 2n + 1 makes it larger.
 pub type Direction = Size
 
-pub data Nudge { direction: Direction, distance: Length }
+// A number of units. The unit is the length that every size is a multiple of.
+pub type Distance = Int where 1 <= it <= max_length
+
+pub data Nudge { direction: Direction, distance: Distance }
 
 pub fn is_within(shape: [Length], ranges: [Range]) -> Bool {
   shape.size == ranges.size
     and every i in 0..shape.size { ranges[i].least <= shape[i] <= ranges[i].most }
 }
 
-pub spec fn size_after(center: [Length], direction: Direction, distance: Int) -> Int {
-  center[direction / 2] + (2 * (direction % 2) - 1) * distance
+pub spec fn size_after(center: [Length], unit: Length, direction: Direction, distance: Int) -> Int {
+  center[direction / 2] + (2 * (direction % 2) - 1) * distance * unit
 }
 
-// Returns how far the center can move before it leaves its range.
-pub fn room(center: [Length], ranges: [Range], direction: Direction) -> Int {
-  require direction < 2 * center.size, center.size == ranges.size
+// Returns how many whole units the center can move before it leaves its range.
+pub fn room(center: [Length], ranges: [Range], unit: Length, direction: Direction) -> Int {
+  require direction < 2 * center.size, is_within(center, ranges)
   claim never panics
 
-  // Going that far reaches the end of the range.
-  claim size_after(center, direction, result)
-    == if direction % 2 == 1 { ranges[direction / 2].most } else { ranges[direction / 2].least }
+  // Going that far stays in the range, and ends less than a unit from its end.
+  claim if direction % 2 == 1 {
+    0 <= ranges[direction / 2].most - size_after(center, unit, direction, result) < unit
+  } else {
+    0 <= size_after(center, unit, direction, result) - ranges[direction / 2].least < unit
+  }
 
-  dimension = direction / 2
-  range = ranges[dimension]
-  if direction % 2 == 0 { center[dimension] - range.least } else { range.most - center[dimension] }
+  (size, range) = (center[direction / 2], ranges[direction / 2])
+  gap = if direction % 2 == 0 { size - range.least } else { range.most - size }
+  gap / unit
 }
 
-pub fn nudged(center: Shape, direction: Direction, distance: Length) -> Shape {
+pub fn nudged(center: Shape, unit: Length, direction: Direction, distance: Distance) -> Shape {
   require direction < 2 * center.size
-  proved require 1 <= size_after(center, direction, distance) <= units.max_length
+  proved require 1 <= size_after(center, unit, direction, distance) <= max_length
   claim never panics
   claim result.size == center.size
   claim every i, size in result {
-    size == if i == direction / 2 { size_after(center, direction, distance) } else { center[i] }
+    size
+      == if i == direction / 2 { size_after(center, unit, direction, distance) } else { center[i] }
   }
 
   var shape = copy center
-  shape[direction / 2] += if direction % 2 == 0 { -distance } else { distance }
+  shape[direction / 2] += if direction % 2 == 0 { -distance * unit } else { distance * unit }
   shape
 }
 
@@ -52,13 +59,14 @@ pub fn nudged(center: Shape, direction: Direction, distance: Length) -> Shape {
 pub spec fn goes_far_enough(
   center: Shape,
   ranges: [Range],
+  unit: Length,
   nudge: Nudge,
-  step: Length,
+  step: Distance,
   tried: Set<Shape>,
 ) -> Bool {
-  most = room(center, ranges, nudge.direction)
+  most = room(center, ranges, unit, nudge.direction)
   nudge.distance >= min(step, most) or any longer in 2..most + 1 {
-    longer / 2 == nudge.distance and tried.has(nudged(center, nudge.direction, longer))
+    longer / 2 == nudge.distance and tried.has(nudged(center, unit, nudge.direction, longer))
   }
 }
 
@@ -67,26 +75,27 @@ pub spec fn goes_far_enough(
 pub fn untried_distance(
   center: Shape,
   ranges: [Range],
+  unit: Length,
   direction: Direction,
-  step: Length,
+  step: Distance,
   tried: Set<Shape>,
-) -> Length? {
+) -> Distance? {
   require is_within(center, ranges), direction < 2 * center.size
 
   claim if result is some(distance) {
     distance <= step
-      and distance <= room(center, ranges, direction)
-      and not tried.has(nudged(center, direction, distance))
-      and goes_far_enough(center, ranges, Nudge { direction, distance }, step, tried)
+      and distance <= room(center, ranges, unit, direction)
+      and not tried.has(nudged(center, unit, direction, distance))
+      and goes_far_enough(center, ranges, unit, Nudge { direction, distance }, step, tried)
   }
 
-  claim if result is none and room(center, ranges, direction) > 0 {
-    tried.has(nudged(center, direction, 1))
+  claim if result is none and room(center, ranges, unit, direction) > 0 {
+    tried.has(nudged(center, unit, direction, 1))
   }
 
-  var distance = min(step, room(center, ranges, direction))
+  var distance = min(step, room(center, ranges, unit, direction))
   if distance == 0 { return none }
-  while tried.has(nudged(center, direction, distance)) {
+  while tried.has(nudged(center, unit, direction, distance)) {
     if distance == 1 { return none }
     distance /= 2
   }

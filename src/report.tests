@@ -22,7 +22,7 @@ fn hand_out(edit search: Search) -> Trial { search.next_trial() else panic("ther
 
 test "a long history is printed whole and in order, with its late winners" {
   design = design_file.parse(tube)
-  var search = Search(design.limits, design.ranges(), design.start(), sound(1000))
+  var search = Search(design.limits, design.ranges(), design.unit, design.start(), sound(1000))
   var expected: List<Text> = ["1 900.00 5.00 1.000 20.00 1000.00"], glass = 1000
   for _ in 0..60 {
     trials = List.filled_by(3, _ => hand_out(edit search))

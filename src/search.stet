@@ -1,7 +1,9 @@
 // The coordinator's decisions in an asynchronous pattern search. It hands out trials, and takes
 // their results back in any order. It knows nothing of threads or geometry.
 import ./limits { Limits, Measurement }
-import ./pattern { Direction, Nudge, Range, Shape, goes_far_enough, is_within, nudged, room }
+import ./pattern {
+  Direction, Distance, Nudge, Range, Shape, goes_far_enough, is_within, nudged, room,
+}
 import ./units { Length, max_length }
 
 // A shape to measure, which is a nudge away from what was the center when it was handed out.
@@ -13,9 +15,10 @@ pub data Center { trial_number: Size, shape: Shape, measurement: Measurement }
 pub type Search {
   pub readonly limits: Limits,
   pub readonly ranges: List<Range>,
+  pub readonly unit: Length,
   pub readonly center: Center,
   pub readonly abandoned: List<Center> = [],
-  steps: List<Length>,  // There's one for each direction.
+  steps: List<Distance>,  // There's one for each direction.
   queue: List<Nudge>,
   turn: Direction = 0,  // Directions take turns, so that frequent withdrawals starve none of them.
   pub readonly tried: Set<Shape>,  // This includes the shapes that are still being measured.
@@ -25,11 +28,11 @@ pub type Search {
   results: ProofOnly<List<Center>>,  // the start, and then every result in the order that they came
 }
   claim is_within(@center.shape, @ranges) and @steps.size == 2 * @ranges.size
-  claim is_fresh(@queue, @center.shape, @ranges, @tried)
+  claim is_fresh(@queue, @center.shape, @ranges, @unit, @tried)
   claim every nudge in @queue {
-    goes_far_enough(@center.shape, @ranges, nudge, @steps[nudge.direction], @tried)
+    goes_far_enough(@center.shape, @ranges, @unit, nudge, @steps[nudge.direction], @tried)
   }
-  claim if @queue.is_empty() { is_surrounded(@center.shape, @ranges, @tried) }
+  claim if @queue.is_empty() { is_surrounded(@center.shape, @ranges, @unit, @tried) }
 
   // Each shape that was handed out is either being measured or has its result, and never both.
   claim every shape: Shape {
@@ -58,7 +61,9 @@ pub type Search {
         and @center.measurement.glass < old @center.measurement.glass
     }
   }
-  claim every method { @limits == old @limits and @ranges == old @ranges }
+  claim every method {
+    @limits == old @limits and @ranges == old @ranges and @unit == old @unit
+  }
   claim every method {
     every shape in old @tried { @tried.has(shape) }
   }
@@ -67,20 +72,30 @@ pub type Search {
 pub fn Search.new(
   limits: Limits,
   ranges: [Range],
+  unit: Length,
   start: Shape,
   measurement: Measurement,
 ) -> Search {
   require is_within(start, ranges)
   claim result.tried.has(start) and result.tried.size == 1
-  claim result.limits == limits and result.ranges == ranges
+  claim result.limits == limits and result.ranges == ranges and result.unit == unit
   claim result.results == [Center { trial_number: 1, shape: start, measurement }]
 
-  steps = List.filled_by(2 * ranges.size, direction => first_step(ranges[direction / 2]))
+  steps = List.filled_by(2 * ranges.size, direction => first_step(ranges[direction / 2], unit))
   var tried = Set<Shape>()
   tried.add(start)
-  queue = plan(start, ranges, steps, tried)
+  queue = plan(start, ranges, unit, steps, tried)
   center = Center { trial_number: 1, shape: start, measurement }
-  Search { limits, ranges: copy ranges, results: proof_only([center]), center, steps, queue, tried }
+  Search {
+    limits,
+    ranges: copy ranges,
+    unit,
+    results: proof_only([center]),
+    center,
+    steps,
+    queue,
+    tried,
+  }
 }
 
 // The center is the best shape, once it meets the limits.
@@ -93,7 +108,7 @@ pub fn Search.has_best(self) -> Bool {
 pub fn Search.is_finished(self) -> Bool {
   // It doesn't finish while there's a nudge to try, or a result to come.
   claim if result {
-    is_surrounded(@center.shape, @ranges, @tried) and not @awaits_a_result()
+    is_surrounded(@center.shape, @ranges, @unit, @tried) and not @awaits_a_result()
   }
 
   // It does finish once neither is left.
@@ -117,28 +132,35 @@ pub fn Search.next_trial(edit self) -> Trial? {
   // No trial is outdated when it starts, or leaves the designer's ranges.
   claim if result is some(trial) {
     trial.around == @center.shape
-      and trial.shape == nudged(@center.shape, trial.nudge.direction, trial.nudge.distance)
+      and trial.shape == nudged(@center.shape, @unit, trial.nudge.direction, trial.nudge.distance)
       and is_within(trial.shape, @ranges)
   }
 
   // Workers get the steps that are stored, and not shorter ones.
   claim if result is some(trial) {
-    goes_far_enough(@center.shape, @ranges, trial.nudge, @steps[trial.nudge.direction], old @tried)
+    goes_far_enough(
+      @center.shape,
+      @ranges,
+      @unit,
+      trial.nudge,
+      @steps[trial.nudge.direction],
+      old @tried,
+    )
   }
 
-  claim if result is none { is_surrounded(@center.shape, @ranges, @tried) }
+  claim if result is none { is_surrounded(@center.shape, @ranges, @unit, @tried) }
   claim @tried.size == old @tried.size + Int(result is not none)
   claim @center == old @center and @steps == old @steps and @results == old @results
 
   if @queue.is_empty() { return none }
   nudge = @queue.remove(@queue.find_where(queued => queued.direction >= @turn) else 0)
-  shape = nudged(@center.shape, nudge.direction, nudge.distance)
+  shape = nudged(@center.shape, @unit, nudge.direction, nudge.distance)
   @tried.add(shape)
   @turn = nudge.direction + 1
   @running.add(shape)
 
   // Shorter steps are queued before the longer ones have failed, so that nobody waits for those.
-  if @queue.is_empty() { @queue = plan(@center.shape, @ranges, @steps, @tried) }
+  if @queue.is_empty() { @queue = plan(@center.shape, @ranges, @unit, @steps, @tried) }
 
   Trial { number: @tried.size, shape, around: @center.shape, nudge }
 }
@@ -193,18 +215,20 @@ pub fn Search.record(edit self, trial: Trial, measurement: Measurement) {
     @abandoned.push(replace(edit @center, measured))
     grow_steps(edit @steps, trial.nudge)
     @withdrawn_count += @queue.size
-    @queue = plan(@center.shape, @ranges, @steps, @tried)
+    @queue = plan(@center.shape, @ranges, @unit, @steps, @tried)
   } else if not is_late {
     edit step = @steps[trial.nudge.direction]
     step = min(step, max(trial.nudge.distance / 2, 1))
   }
 }
 
-fn first_step(range: Range) -> Length { max((range.most - range.least) / 4, 1) }
+fn first_step(range: Range, unit: Length) -> Distance {
+  max((range.most - range.least) / 4 / unit, 1)
+}
 
 // What failed around the old center may succeed around the new one, so every step is restored to
 // at least the one that won. The winner's is doubled, so that a long way down takes few moves.
-fn grow_steps(edit steps: [Length], winner: Nudge) {
+fn grow_steps(edit steps: [Distance], winner: Nudge) {
   claim every direction, step in steps { step >= (old steps)[direction] }
 
   for edit step in steps { step = max(step, winner.distance) }
@@ -212,18 +236,24 @@ fn grow_steps(edit steps: [Length], winner: Nudge) {
 }
 
 // Returns a nudge for each direction that still leads to a new shape.
-fn plan(center: Shape, ranges: [Range], steps: [Length], tried: Set<Shape>) -> List<Nudge> {
+fn plan(
+  center: Shape,
+  ranges: [Range],
+  unit: Length,
+  steps: [Distance],
+  tried: Set<Shape>,
+) -> List<Nudge> {
   require is_within(center, ranges), steps.size == 2 * ranges.size
-  claim is_fresh(result, center, ranges, tried)
+  claim is_fresh(result, center, ranges, unit, tried)
   claim every nudge in result {
-    goes_far_enough(center, ranges, nudge, steps[nudge.direction], tried)
+    goes_far_enough(center, ranges, unit, nudge, steps[nudge.direction], tried)
   }
 
-  claim if result.is_empty() { is_surrounded(center, ranges, tried) }
+  claim if result.is_empty() { is_surrounded(center, ranges, unit, tried) }
 
   var nudges = List<Nudge>()
   for direction, step in steps {
-    if pattern.untried_distance(center, ranges, direction, step, tried) is some(distance) {
+    if pattern.untried_distance(center, ranges, unit, direction, step, tried) is some(distance) {
       nudges.push(Nudge { direction, distance })
     }
   }
@@ -247,20 +277,26 @@ spec fn moves(limits: Limits, results: [Center]) -> [Center] {
 }
 
 // Each nudge leads to a new shape within the ranges, and no two go the same way.
-spec fn is_fresh(queue: [Nudge], center: Shape, ranges: [Range], tried: Set<Shape>) -> Bool {
+spec fn is_fresh(
+  queue: [Nudge],
+  center: Shape,
+  ranges: [Range],
+  unit: Length,
+  tried: Set<Shape>,
+) -> Bool {
   (every nudge in queue {
     nudge.direction < 2 * ranges.size
-      and nudge.distance <= room(center, ranges, nudge.direction)
-      and not tried.has(nudged(center, nudge.direction, nudge.distance))
+      and nudge.distance <= room(center, ranges, unit, nudge.direction)
+      and not tried.has(nudged(center, unit, nudge.direction, nudge.distance))
   })
     and every j in 0..queue.size {
       every i in 0..j { queue[i].direction < queue[j].direction }
     }
 }
 
-// Every shape that's a hundredth of a millimeter from the center has been tried.
-pub spec fn is_surrounded(center: Shape, ranges: [Range], tried: Set<Shape>) -> Bool {
+// Every shape that's one unit from the center has been tried.
+pub spec fn is_surrounded(center: Shape, ranges: [Range], unit: Length, tried: Set<Shape>) -> Bool {
   every direction in 0..2 * ranges.size {
-    if room(center, ranges, direction) > 0 { tried.has(nudged(center, direction, 1)) }
+    if room(center, ranges, unit, direction) > 0 { tried.has(nudged(center, unit, direction, 1)) }
   }
 }

@@ -4,6 +4,7 @@ import tasks
 import ./units { CubicMillimeters, Degrees, Milliliters }
 
 type Workers = Int where 1 <= it <= 12
+type Unit = Int where 1 <= it <= 40
 
 const wanted = Limits { capacity: 50, tilt: 20 }
 const two_ranges = [Range { least: 100, most: 180 }, Range { least: 100, most: 180 }]
@@ -12,7 +13,7 @@ fn sound(glass: CubicMillimeters) -> Measurement {
   Measurement { glass, capacity: 50, tall: 60, wide: 40, tilt: 20 }
 }
 
-fn new_search() -> Search { Search(wanted, two_ranges, [140, 140], sound(30)) }
+fn new_search() -> Search { Search(wanted, two_ranges, 1, [140, 140], sound(30)) }
 
 fn hand_out(edit search: Search) -> Trial { search.next_trial() else panic("there's a trial") }
 
@@ -21,6 +22,19 @@ test "each direction is tried at a quarter of its range, and then at half of tha
   for expected in [[120, 140], [160, 140], [140, 120], [140, 160], [130, 140], [150, 140]] {
     expect hand_out(edit search).shape == expected
   }
+}
+
+test "a first step and its halves are rounded down to whole units, and are at least one" {
+  (least, most, sizes) = each(
+    (100, 380, "170 310 210 270 230 250"),
+    (101, 381, "170 310 210 270 230 250"),  // The multiples in this range span less than 280.
+    (101, 380, "180 300 210 270 230 250"),
+    (225, 259, "230 250"),
+    (231, 279, "250"),
+    (231, 249, ""),
+  )
+  trials = remaining_trials(Search(wanted, [Range { least, most }], 10, [240], sound(30)))
+  expect trials.map(trial => "{trial.shape[0]}").join(" ") == sizes
 }
 
 test "a tie, more glass or a missed limit halves one step and keeps the best shape" {
@@ -120,7 +134,7 @@ fn after(take search: Search, trial: Trial, measurement: Measurement) -> Search 
 }
 
 test "a search waits for its last result, and takes none twice" {
-  var search = Search(wanted, [Range { least: 6, most: 8 }], [7], sound(30))
+  var search = Search(wanted, [Range { least: 6, most: 8 }], 1, [7], sound(30))
   (first, second) = (hand_out(edit search), hand_out(edit search))
   search.record(first, sound(31))
   expect not search.is_finished()
@@ -132,7 +146,7 @@ test "a search waits for its last result, and takes none twice" {
 }
 
 test "a start that misses a limit isn't the best shape" {
-  var search = Search(wanted, two_ranges, [140, 140], Measurement { ..sound(1), tilt: 5 })
+  var search = Search(wanted, two_ranges, 1, [140, 140], Measurement { ..sound(1), tilt: 5 })
   expect not search.has_best()
   trial = hand_out(edit search)
   search.record(trial, sound(90))
@@ -140,8 +154,8 @@ test "a start that misses a limit isn't the best shape" {
 }
 
 test "a search with nothing to adjust is finished at once" {
-  expect Search(wanted, [], [], sound(1)).is_finished()
-  expect Search(wanted, [Range { least: 7, most: 7 }], [7], sound(1)).is_finished()
+  expect Search(wanted, [], 1, [], sound(1)).is_finished()
+  expect Search(wanted, [Range { least: 7, most: 7 }], 1, [7], sound(1)).is_finished()
 }
 
 // A rough landscape, with many ties and many shapes that miss a limit.
@@ -161,14 +175,17 @@ test "in any order of results, it ends on the least glass that met the limits" (
   seed: u8,
   workers: Workers,
   picks: List<u8>,
+  coarse_unit: Unit,
 ) {
-  start: Shape = [140, 140]
-  var search = Search(wanted, two_ranges, start, rough(start, seed))
+  unit: Length = each(1, coarse_unit)
+  start: Shape = [140 / unit * unit, 140 / unit * unit]
+  var search = Search(wanted, two_ranges, unit, start, rough(start, seed))
   var running = List<Trial>(), measured: List<Shape> = [start]
   while not search.is_finished() {
     while running.size < workers and search.next_trial() is some(trial) { running.push(trial) }
     ended = running.remove(Int(picks.get(measured.size - 1) else 0) % running.size)
     expect not measured.has(ended.shape)
+    expect ended.shape.all(size => size % unit == 0 and 100 <= size <= 180)
     measured.push(ended.shape)
     search.record(ended, rough(ended.shape, seed))
   }
@@ -180,4 +197,9 @@ test "in any order of results, it ends on the least glass that met the limits" (
   expect best == acceptable.map(bottle => bottle.glass).min()
   expect search.center.measurement == rough(search.center.shape, seed)
   expect running.is_empty() and search.tried.size == measured.size
+
+  [x, y] = search.center.shape else panic("there are two dimensions")
+  for (a, b) in [(x - unit, y), (x + unit, y), (x, y - unit), (x, y + unit)] {
+    if 100 <= a <= 180 and 100 <= b <= 180 { expect measured.has([a, b]) }
+  }
 }

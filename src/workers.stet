@@ -27,7 +27,7 @@ fn SharedSearch.next_job(edit self) -> Job? {
   claim (result is some(:stop)) == (old @search).is_finished()
   claim if result is none {
     @search.tried.size == old @search.tried.size
-      and is_surrounded(@search.center.shape, @search.ranges, @search.tried)
+      and is_surrounded(@search.center.shape, @search.ranges, @search.unit, @search.tried)
   }
 
   // It never waits unless there's a result to come.
@@ -38,7 +38,8 @@ fn SharedSearch.next_job(edit self) -> Job? {
     not (old @search.tried).has(trial.shape)
       and @search.tried.has(trial.shape)
       and trial.around == @search.center.shape
-      and trial.shape == nudged(trial.around, trial.nudge.direction, trial.nudge.distance)
+      and trial.shape
+        == nudged(trial.around, @search.unit, trial.nudge.direction, trial.nudge.distance)
   }
 
   if @search.is_finished() { :stop } else { :measure(try @search.next_trial()) }

@@ -14,7 +14,7 @@ fn valley(shape: Shape) -> Measurement {
 
 fn new_search() -> Search {
   range = Range { least: 1, most: 65 }
-  Search(Limits { capacity: 50, tilt: 20 }, [range, range], start, valley(start))
+  Search(Limits { capacity: 50, tilt: 20 }, [range, range], 1, start, valley(start))
 }
 
 locked port Measured = Logbook { add, count }
