@@ -70,18 +70,22 @@ spec fn goes_into(carton: Carton, outline: Outline, limits: Limits) -> Bool {
     and every section in outline.sections { section.diameter <= carton.width }
 }
 
-// Slices the shape with its fitted dimension at the least size that holds enough, or else its most.
+// Slices the shape with its fitted dimension at the least multiple of the unit that holds enough,
+// or else the largest in its range.
 fn fit(design: Design, shape: Shape) -> (Length?, Slices) {
   Dimension { start, range, .. } =
     design.fitted else return (none, Slices(design.outline(shape, none)))
 
+  unit = design.unit
+  (fewest, most) = (range.least.ceil_div(unit), range.most / unit)
   var chosen: (Length?, Slices)? = none
-  _ = crossing.find(range.least, range.most, start, size => {
+  _ = crossing.find(fewest, most, start / unit, count => {
+    size = count * unit
     slices = Slices(design.outline(shape, size))
     excess = slices.capacity() / cubes_per_cubic_millimeter - F64(design.limits.capacity.units)
 
     // After a size that holds enough, only smaller ones are tried.
-    if excess >= 0.0 or size == range.most { chosen = (size, slices) }
+    if excess >= 0.0 or count == most { chosen = (size, slices) }
     excess
   })
 

@@ -46,6 +46,24 @@ test "a fitted dimension stays in its range" {
   expect wide.fitted == 500 and wide.capacity == 24.328
 }
 
+type Unit = Int where 1 <= it <= 1000
+
+test "a fitted dimension is the least multiple that holds enough, or else the largest" (
+  width: Width,
+  unit: Unit,
+  spans: (u8, u8),
+) {
+  start = 1000.round_up(unit)
+  range = Range { least: start - Int(spans.0), most: start + 11 * Int(spans.1) }
+  design = Design { ..tube(:fitted), unit, fitted: Dimension { name: "height", start, range } }
+  bottle = measure(design, [width])
+  height = bottle.fitted else panic("it's fitted")
+  expect height % unit == 0 and range.least <= height <= range.most
+  expect bottle.capacity >= 11 or height + unit > range.most
+  expect height - unit < range.least or measure(tube(:fixed(height - unit)), [width]).capacity < 11
+  expect bottle == Measurement { ..measure(tube(:fixed(height)), [width]), fitted: height }
+}
+
 fn measure_jar(top: Str) -> Measurement {
   jar = "volume 0.045\ntilt 0\nwall 0.5\nbase 0.5\nfoot 6\nstraight 3 6"
   measure(design_file.parse("{jar}\n{top}"), [])
