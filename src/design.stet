@@ -7,6 +7,14 @@ import ./units { Length, Milliliters }
 pub data Dimension { name: Text, start: Length, range: Range }
   where range.least <= start <= range.most
 
+// Moves the start to the nearest multiple of the unit that's in the range, if the range has one.
+pub fn Dimension.rounded(self, unit: Length) -> Dimension? {
+  (lowest, highest) = (@range.least.round_up(unit), @range.most / unit * unit)
+  if lowest > highest { return none }
+  nearest = (@start + unit / 2) / unit * unit
+  Dimension { ..self, start: nearest.clamp(lowest, highest) }
+}
+
 // `adjusted` holds a position in the design's adjustable dimensions.
 pub type Extent = fixed(Length) | adjusted(Size) | fitted
 
@@ -24,6 +32,8 @@ pub data Design {
   foot: Extent,
   sections: List<OpenSection>,
 }
+  where adjustable.all(dimension => dimension.start % unit == 0),
+    if fitted is some(dimension) { dimension.start % unit == 0 } else { true }
 
 pub fn Design.start(self) -> Shape { @adjustable.map(dimension => dimension.start) }
 

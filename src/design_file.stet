@@ -34,6 +34,7 @@ type Draft {
   pump: Pump? = none,
   cap: Part? = none,
   carton: Carton? = none,
+  unit: Length? = none,
   adjustable: List<Dimension> = [],
   fitted: Dimension? = none,
   wall: Extent? = none,
@@ -64,6 +65,7 @@ fn Draft.add_line(edit self, words: [Str]) {
       carton = Carton { height: read_length(height), width: read_length(width) }
       set_once(edit @carton, "carton", carton)
     }
+    ["round", unit] => set_once(edit @unit, "round", read_length(unit))
     ["adjust", name, start, "from", least, "to", most] => {
       @declare(name, :adjusted(@adjustable.size))
       @adjustable.push(read_dimension(name, start, least, most))
@@ -96,7 +98,7 @@ fn expected_form(keyword: Str) -> Text {
     "cap" => "expected `cap GRAMS center LENGTH top LENGTH`"
     "carton" => "expected `carton HEIGHT WIDTH`"
     "adjust" | "fit" => "expected `{keyword} NAME START from LEAST to MOST`"
-    "wall" | "base" | "foot" => "expected `{keyword} LENGTH`"
+    "wall" | "base" | "foot" | "round" => "expected `{keyword} LENGTH`"
     _ if Curve.from_name(keyword) is not none => "expected `{keyword} HEIGHT DIAMETER`"
     else => "a line can't begin with `{keyword}`"
   }
@@ -137,6 +139,7 @@ fn Draft.finish(self) -> Design {
     if not @used_names.has(name) { fail Mistake { message: "the outline doesn't use `{name}`" } }
   }
 
+  unit = @unit else 1
   Design {
     volume,
     limits: Limits {
@@ -146,13 +149,20 @@ fn Draft.finish(self) -> Design {
       cap: @cap,
       carton: @carton,
     },
-    adjustable: @adjustable,
-    fitted: @fitted,
+    unit,
+    adjustable: @adjustable.map(dimension => round_start(dimension, unit)),
+    fitted: @fitted.map(dimension => round_start(dimension, unit)),
     wall: required(@wall, "wall"),
     base: required(@base, "base"),
     foot: required(@foot, "foot"),
     sections: @sections,
   }
+}
+
+fn round_start(dimension: Dimension, unit: Length) -> Dimension {
+  if dimension.rounded(unit) is some(rounded) { return rounded }
+  (name, size) = (dimension.name, millimeters(unit))
+  fail Mistake { message: "the range of `{name}` has no multiple of the `round` unit, {size} mm" }
 }
 
 fn set_once<T>(edit setting: T?, keyword: Str, take value: T) {

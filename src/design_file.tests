@@ -112,3 +112,45 @@ test "a pump's numbers are checked" {
   )
   expect packing_complaint(pump.replace(before, after)) == said
 }
+
+test "a unit is a length, and is given once" {
+  (lines, said) = each(
+    ("round 0.01", "accepted"),
+    ("round 0", "line 22: a length has to be from 0.01 to 10000.00 mm"),
+    ("round 10000.01", "line 22: a length has to be from 0.01 to 10000.00 mm"),
+    ("round 0.005", "line 22: `0.005` isn't a length in whole hundredths of a millimeter"),
+    ("round heel", "line 22: `heel` isn't a length in whole hundredths of a millimeter"),
+    ("round", "line 22: expected `round LENGTH`"),
+    ("round 0.5 1", "line 22: expected `round LENGTH`"),
+    ("round 1\nround 1", "line 23: there can be only one `round` line"),
+  )
+  expect packing_complaint(lines) == said
+}
+
+// Returns the start that a dimension gets, or what's wrong with it.
+fn start_of(keyword: Str, sizes: Str, unit: Str) -> Text {
+  text = "volume 1\ntilt 0\n{keyword} size {sizes}\nwall 1\nbase 1\nfoot 9\nstraight size 9\nround {unit}"
+  design = parse(text) catch mistake { return "{mistake}" }
+  "{millimeters((design.fitted else design.adjustable[0]).start)}"
+}
+
+test "a start goes to the nearest multiple in its range, and a half goes up" {
+  (sizes, unit, start) = each(
+    ("24.25 from 14 to 30", "0.5", "24.50"),
+    ("24.24 from 14 to 30", "0.5", "24.00"),
+    ("1.02 from 0.5 to 2", "0.05", "1.00"),
+    ("1.03 from 0.5 to 2", "0.05", "1.05"),
+    ("14.1 from 14.1 to 30", "0.5", "14.50"),
+    ("29.9 from 14 to 29.9", "0.5", "29.50"),
+    ("14.1 from 14.1 to 14.5", "0.5", "14.50"),
+    ("0.01 from 0.01 to 10000", "10000", "10000.00"),
+    ("10000 from 0.01 to 10000", "6000", "6000.00"),
+  )
+  expect start_of(each("adjust", "fit"), sizes, unit) == start
+}
+
+test "a range has to have a multiple of the unit" {
+  sizes = each("14.2 from 14.01 to 14.49", "14.2 from 14.2 to 14.2", "0.1 from 0.01 to 0.49")
+  expect start_of(each("adjust", "fit"), sizes, "0.5")
+    == "the range of `size` has no multiple of the `round` unit, 0.50 mm"
+}

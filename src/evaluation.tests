@@ -55,7 +55,13 @@ test "a fitted dimension is the least multiple that holds enough, or else the la
 ) {
   start = 1000.round_up(unit)
   range = Range { least: start - Int(spans.0), most: start + 11 * Int(spans.1) }
-  design = Design { ..tube(:fitted), unit, fitted: Dimension { name: "height", start, range } }
+  design = Design {
+    ..tube(:fitted),
+    unit,
+    adjustable: [try tube(:fitted).adjustable[0].rounded(unit)],
+    fitted: Dimension { name: "height", start, range },
+  }
+
   bottle = measure(design, [width])
   height = bottle.fitted else panic("it's fitted")
   expect height % unit == 0 and range.least <= height <= range.most
