@@ -12,10 +12,11 @@ It prints each shape that the search moved to, and then the best outline, with a
 code is 0 if there's a best outline, 1 if no shape met the limits, 2 for bad input and 3 if the
 output was lost.
 
-The search ends where no nudge of 0.01 mm helps. That needn't be the lightest bottle there is, so
-starting again from it can find a lighter one, and an exit with 1 doesn't show that no shape would
-do. Where it ends depends on the order of the results, so only a run with one worker repeats
-exactly. The flask goes from 65 g of glass to about 56 to 58 g, in about 0.1 s on four cores.
+The search ends where no nudge of one unit helps, which is 0.01 mm unless you ask for round sizes.
+That needn't be the lightest bottle there is, so starting again from it can find a lighter one, and
+an exit with 1 doesn't show that no shape would do. Where it ends depends on the order of the
+results, so only a run with one worker repeats exactly. The flask goes from 65 g of glass to about
+56 to 58 g, in about 0.1 s on four cores.
 
 ## A design
 [designs/flask.txt](designs/flask.txt) is a whole one. Lengths are in millimeters, from 0.01 to
@@ -68,6 +69,25 @@ to 61 g of glass.
 
 With any of the three lines, a best outline's report ends with its packed height and width, and the
 weight of its glass, pump, cap and stated volume of perfume. The drawing shows only the glass.
+
+## Round sizes
+Moulds are drawn to round sizes, and a bottle that's rounded afterwards may miss a limit. So give
+your unit in this line, which is optional, and may come once, anywhere. It's a length, never a name.
+
+    round 0.5
+
+Every adjusted or fitted size is then a multiple of the unit, counted from zero, and it's the rounded
+bottle that's measured and held to the limits. Without the line, the unit is 0.01 mm.
+- A start goes to the nearest multiple in its range, and a half goes up, so 24.25 becomes 24.50.
+- Your ranges still hold: `from 14.1 to 29.9` allows 14.50 to 29.50. A range with no multiple in it
+  is bad input.
+- The search nudges by whole units, and a fitted dimension is the least multiple that holds the
+  volume and headspace.
+- Lengths that you wrote as numbers in the outline stay as they are, and so do those of the pump, cap
+  and carton. Slices are still 0.01 mm.
+
+With the line above and one worker, the packed flask ends with a heel of 10.50 mm, a belly of 41.00
+and a shoulder of 30.00. It holds 53.077 ml, and takes 60.9 g of glass.
 
 ## Limits
 - A fitted dimension is the least that holds the volume and headspace, and never grows to stop the
