@@ -114,25 +114,31 @@ The limits are the capacity, the tilt, the pump's bore and the carton's height a
   and such a result always replaces it. No result meets the limits with less glass than the best.
 - A result from around an abandoned shape never shrinks a step. If it's a failure, it leaves the
   steps and the queued nudges just as they were. The search never returns to an abandoned shape.
-- A step shrinks only for a failure in its own direction, and to half of the nudge that failed.
+- A step shrinks only for a failure in its own direction, and to half of the nudge that failed, in
+  whole units.
 - A worker's nudge goes the whole step, unless the range ends first, or it's half of a nudge that
   leads to a shape that has been tried.
 - No shape is handed out twice, and the start isn't handed out again.
 - Each trial that's handed out differs from the current shape in one dimension, so none is outdated.
   Its dimensions are whole hundredths of a millimeter, within the designer's ranges.
+- Every adjusted size is a multiple of the unit, in each trial and in the history.
 - The history that it keeps is the start, and then each result that the search moved to, in order,
   with the measurement that it came with.
 
 Of the code around it, one function at a time:
-- The search gets the design's limits, ranges and start, and that shape's own measurement.
+- Rounding a start gives the nearest multiple in its range, and the larger of two that are as near.
+  It fails only if the range has no multiple.
+- The search gets the design's limits, ranges, unit and start, and that shape's own measurement.
 - The number given to `--workers` is the number of workers that the search is run with. That this
   many threads then do the work is only tested.
-- A worker is told to wait only if every nudge of 0.01 mm within the ranges has been tried or is
+- A worker is told to wait only if every nudge of one unit within the ranges has been tried or is
   being measured, and a result is still to come. It's told to stop only if all those nudges have
   been tried, and every shape has its result.
 - The trial that a worker is given is a new shape, and names the center that it's a nudge of. What
   a worker hands in reaches the search once, and unchanged.
 - A worker that carries out a trial measures its shape once, and hands in that measurement once.
+- A fitted size is a multiple of the unit, within its range, and the slices that come with it are
+  those of the outline with that size.
 - If a shape's measurement meets the limits, its outline goes into the carton with the pump and the
   cap on top. One that goes in is never called too tall or too wide.
 - The bore is measured to the pump's own depth, and no slice within that depth is narrower, to within
@@ -162,10 +168,12 @@ Of the code around it, one function at a time:
   compared with the outline as it's drawn, to within a slice. Slicing can move a capacity by a
   slice's worth, which is 0.02 ml in a bottle that's 50 mm across.
 - The first steps, how they grow after a success, and which of two shapes that miss a limit is better.
-- The fitted dimension: that it's the least that holds enough, and stays in its range.
-- Reading a design, and printing the report, with its packed size and weight. A printed history is
-  compared with the plain model row by row, and a printed outline is read back and measured again.
+- The fitted dimension: that it's the least multiple that holds enough.
+- Reading a design, with its `round` line, and printing the report, with its packed size and weight.
+  A printed history is compared with the plain model row by row, and a printed outline, rounded or
+  not, is read back and measured again.
 
 ## What's checked as it runs
-A result is taken only for a shape that's being measured, and so only once. That, and any index or
-sum that isn't proved safe, stops the program if it's wrong.
+A result is taken only for a shape that's being measured, and so only once. A design's starts are
+multiples of its unit. Those, and any index or sum that isn't proved safe, stop the program if
+they're wrong.

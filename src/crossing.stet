@@ -21,6 +21,7 @@ pub fn find(low: Int, high: Int, guess: Int, excess_at: fn(Int) -> F64) -> Int {
   var below = low - 1, above = high + 1, at = guess, steps = 0
   var previous: Sample? = none
   loop {
+    invariant low - 1 <= below < at < above <= high + 1
     invariant if below >= low {
       any take_sample(tried, _) returned seen { tried == below and not seen.is_enough() }
     }

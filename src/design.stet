@@ -9,6 +9,19 @@ pub data Dimension { name: Text, start: Length, range: Range }
 
 // Moves the start to the nearest multiple of the unit that's in the range, if the range has one.
 pub fn Dimension.rounded(self, unit: Length) -> Dimension? {
+  claim if result is some(rounded) {
+    rounded.name == @name and rounded.range == @range and rounded.start % unit == 0
+  }
+
+  // If the range has a multiple, none is nearer than the new start, or as near and larger.
+  claim every size in @range.least..=@range.most {
+    if size % unit == 0 {
+      result is some(rounded)
+        and (rounded.start - @start).abs() <= (size - @start).abs()
+        and if (rounded.start - @start).abs() == (size - @start).abs() { size <= rounded.start }
+    }
+  }
+
   (lowest, highest) = (@range.least.round_up(unit), @range.most / unit * unit)
   if lowest > highest { return none }
   nearest = (@start + unit / 2) / unit * unit

@@ -4,7 +4,7 @@ import ./design { Design, Dimension }
 import ./limits { Limits, Measurement }
 import ./outline { Outline }
 import ./packaging { Carton }
-import ./pattern { Shape }
+import ./pattern { Range, Shape }
 import ./slices { Slices }
 import ./tipping
 import ./units { CubicMillimeters, Length, Milliliters, Millimeters, millimeters }
@@ -25,6 +25,11 @@ pub fn measure(design: Design, shape: Shape) -> Measurement {
 
   claim (result.tilt is not none) == design.limits.apart_from_tilt_are_met_by(result)
   claim if result.tilt is some(tilt) { tipping.steepest_slope returned tilt }
+
+  // A fitted size is a multiple of the unit, within the designer's range.
+  claim if design.fitted is some(dimension) {
+    is_allowed(result.fitted, dimension.range, design.unit)
+  }
 
   // The bore is that of the pump's own depth.
   claim if design.limits.pump is some(inserted) {
@@ -70,9 +75,18 @@ spec fn goes_into(carton: Carton, outline: Outline, limits: Limits) -> Bool {
     and every section in outline.sections { section.diameter <= carton.width }
 }
 
+spec fn is_allowed(fitted: Length?, range: Range, unit: Length) -> Bool {
+  fitted is some(size) and size % unit == 0 and range.least <= size <= range.most
+}
+
 // Slices the shape with its fitted dimension at the least multiple of the unit that holds enough,
 // or else the largest in its range.
 fn fit(design: Design, shape: Shape) -> (Length?, Slices) {
+  claim if design.fitted is some(dimension) { is_allowed(result.0, dimension.range, design.unit) }
+
+  // The slices are those of the size that's chosen.
+  claim identical(result.1, Slices(design.outline(shape, result.0)))
+
   Dimension { start, range, .. } =
     design.fitted else return (none, Slices(design.outline(shape, none)))
 
@@ -80,7 +94,17 @@ fn fit(design: Design, shape: Shape) -> (Length?, Slices) {
   (fewest, most) = (range.least.ceil_div(unit), range.most / unit)
   var chosen: (Length?, Slices)? = none
   _ = crossing.find(fewest, most, start / unit, count => {
+    invariant if chosen is some((kept, kept_slices)) {
+      is_allowed(kept, range, unit) and identical(kept_slices, Slices(design.outline(shape, kept)))
+    }
+
     size = count * unit
+    prove fewest <= count <= most
+    prove range.least <= size <= range.most by {
+      mul_monotonic(fewest, count, unit)
+      mul_monotonic(count, most, unit)
+    }
+
     slices = Slices(design.outline(shape, size))
     excess = slices.capacity() / cubes_per_cubic_millimeter - F64(design.limits.capacity.units)
 

@@ -3,7 +3,6 @@ import ./design_file
 import ./limits { Limits }
 import ./outline { Curve, Outline, Section }
 import ./packaging { Part, Pump }
-import ./pattern { Range }
 import ./plain_bottle { PlainBottle }
 import ./units { Grams, millimeters }
 

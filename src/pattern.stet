@@ -19,6 +19,8 @@ pub fn is_within(shape: [Length], ranges: [Range]) -> Bool {
     and every i in 0..shape.size { ranges[i].least <= shape[i] <= ranges[i].most }
 }
 
+pub fn is_round(shape: [Length], unit: Length) -> Bool { shape.all(size => size % unit == 0) }
+
 pub spec fn size_after(center: [Length], unit: Length, direction: Direction, distance: Int) -> Int {
   center[direction / 2] + (2 * (direction % 2) - 1) * distance * unit
 }
@@ -49,6 +51,8 @@ pub fn nudged(center: Shape, unit: Length, direction: Direction, distance: Dista
     size
       == if i == direction / 2 { size_after(center, unit, direction, distance) } else { center[i] }
   }
+
+  claim if is_round(center, unit) { is_round(result, unit) }
 
   var shape = copy center
   shape[direction / 2] += if direction % 2 == 0 { -distance * unit } else { distance * unit }

@@ -2,7 +2,7 @@
 // their results back in any order. It knows nothing of threads or geometry.
 import ./limits { Limits, Measurement }
 import ./pattern {
-  Direction, Distance, Nudge, Range, Shape, goes_far_enough, is_within, nudged, room,
+  Direction, Distance, Nudge, Range, Shape, goes_far_enough, is_round, is_within, nudged, room,
 }
 import ./units { Length, max_length }
 
@@ -40,6 +40,12 @@ pub type Search {
   }
   claim every measured in @results { not @running.has(measured.shape) }
 
+  // Every shape that was handed out, and so each one in the history, has only multiples of the
+  // unit.
+  claim every shape in @tried { is_round(shape, @unit) }
+  claim is_round(@center.shape, @unit)
+  claim every earlier in @abandoned { is_round(earlier.shape, @unit) }
+
   // The search never goes back, so a trial around an abandoned shape stays late.
   claim every earlier in @abandoned { earlier.shape != @center.shape }
 
@@ -76,7 +82,7 @@ pub fn Search.new(
   start: Shape,
   measurement: Measurement,
 ) -> Search {
-  require is_within(start, ranges)
+  require is_within(start, ranges), is_round(start, unit)
   claim result.tried.has(start) and result.tried.size == 1
   claim result.limits == limits and result.ranges == ranges and result.unit == unit
   claim result.results == [Center { trial_number: 1, shape: start, measurement }]
