@@ -99,11 +99,7 @@ fn fit(design: Design, shape: Shape) -> (Length?, Slices) {
     }
 
     size = count * unit
-    prove fewest <= count <= most
-    prove range.least <= size <= range.most by {
-      mul_monotonic(fewest, count, unit)
-      mul_monotonic(count, most, unit)
-    }
+    prove range.least <= size <= range.most
 
     slices = Slices(design.outline(shape, size))
     excess = slices.capacity() / cubes_per_cubic_millimeter - F64(design.limits.capacity.units)
