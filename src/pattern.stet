@@ -27,7 +27,7 @@ pub spec fn size_after(center: [Length], unit: Length, direction: Direction, dis
 
 // Returns how many whole units the center can move before it leaves its range.
 pub fn room(center: [Length], ranges: [Range], unit: Length, direction: Direction) -> Int {
-  require direction < 2 * center.size, is_within(center, ranges)
+  require direction < 2 * center.size, center.size == ranges.size
   claim never panics
 
   // Going that far stays in the range, and ends less than a unit from its end.
@@ -39,7 +39,7 @@ pub fn room(center: [Length], ranges: [Range], unit: Length, direction: Directio
 
   (size, range) = (center[direction / 2], ranges[direction / 2])
   gap = if direction % 2 == 0 { size - range.least } else { range.most - size }
-  gap / unit
+  gap.floor_div(unit)
 }
 
 pub fn nudged(center: Shape, unit: Length, direction: Direction, distance: Distance) -> Shape {
