@@ -108,70 +108,71 @@ and a shoulder of 30.00. It holds 53.077 ml, and takes 60.9 g of glass.
 - Your own shape is measured before the workers start, so more workers don't speed up that trial.
 
 ## What's proved
-Of the coordinator (src/search.stet), for results in any order. It takes their measurements on trust.
-The limits are the capacity, the tilt, the pump's bore and the carton's height and width.
+The proofs cover the search's decisions, and some of the steps in measuring a shape. They take the
+rest on trust: that a shape's sizes are put into the outline, and that the numbers worked out for it
+are true of that outline. So it's only tested that the printed bottle has the chosen sizes, holds its
+volume, takes its pump and stands on its slope.
+
+Of the search (src/search.stet), for results in any order. The limits are the capacity, the tilt, the
+pump's bore and the carton's height and width.
 - The best shape is replaced only by one whose measurements meet every limit and show less glass,
   and such a result always replaces it. No result meets the limits with less glass than the best.
 - A result from around an abandoned shape never shrinks a step. If it's a failure, it leaves the
   steps and the queued nudges just as they were. The search never returns to an abandoned shape.
 - A step shrinks only for a failure in its own direction, and to half of the nudge that failed, in
   whole units.
-- A worker's nudge goes the whole step, unless the range ends first, or it's half of a nudge that
-  leads to a shape that has been tried.
+- A nudge is shorter than its step only where the range ends, or where it's half of a nudge to a
+  shape that has been tried.
 - No shape is handed out twice, and the start isn't handed out again.
 - Each trial that's handed out differs from the current shape in one dimension, so none is outdated.
-  Its dimensions are whole hundredths of a millimeter, within the designer's ranges.
-- Every adjusted size is a multiple of the unit, in each trial and in the history.
+- Every adjusted size, in each trial and in the history, is a multiple of the unit. Each trial's
+  sizes are within your ranges.
 - The history that it keeps is the start, and then each result that the search moved to, in order,
   with the measurement that it came with.
 
-Of the code around it, one function at a time:
+Of starting, running and ending it, one function at a time:
 - Rounding a start gives the nearest multiple in its range, and the larger of two that are as near.
   It fails only if the range has no multiple.
 - The search gets the design's limits, ranges, unit and start, and that shape's own measurement.
-- The number given to `--workers` is the number of workers that the search is run with. That this
-  many threads then do the work is only tested.
+- The search is run with the number of workers that you gave to `--workers`. That this many threads
+  then do the work is only tested.
 - A worker is told to wait only if every nudge of one unit within the ranges has been tried or is
   being measured, and a result is still to come. It's told to stop only if all those nudges have
   been tried, and every shape has its result.
-- The trial that a worker is given is a new shape, and names the center that it's a nudge of. What
-  a worker hands in reaches the search once, and unchanged.
-- A worker that carries out a trial measures its shape once, and hands in that measurement once.
-- A fitted size is a multiple of the unit, within its range, and the slices that come with it are
-  those of the outline with that size.
+- A worker that carries out a trial measures its shape once. That measurement reaches the search
+  once, unchanged, and with the shape that the trial was a nudge of.
+- Only the search's last shape is reported as best, and only if its measurements meet every limit.
+
+Of measuring a shape, one function at a time:
+- A fitted size is a multiple of the unit, within its range. That it's the least one that holds
+  enough, and that the bottle is then measured at that size, are only tested.
 - If a shape's measurement meets the limits, its outline goes into the carton with the pump and the
   cap on top. One that goes in is never called too tall or too wide.
-- The bore is measured to the pump's own depth, and no slice within that depth is narrower, to within
-  1e-10 mm. Working out the slices, that their radii are from 0 to 10 m as the proof supposes, and
-  that the bore is no less than it should be, are only tested.
-- A bottle is tilted just when it meets every other limit, and with the design's own pump and cap.
-  The most that it's tilted with is the design's volume, without the headspace.
-- At one slope and one level of perfume, a bottle is seen to stand just when it does both with its
-  cap and without. Adding their weights to the glass is only tested.
-- At each slope that's tried, a bottle is said to stand only if every level of perfume from empty to
-  filled was seen to stand, or lies in a span that a bound showed to be safe. It's said to tip only
-  if it was seen to, at a level no higher than the filled one. The bound, the levels of empty and
-  filled, and turning these answers into the printed tilt are only tested.
-- The hunt for a fitted size, the perfume's level or the slope that tips ends on a number that was
-  found to be enough, just above one that wasn't, or else at an end of its range.
-- Only the search's last shape is reported as best, and only if its measurements meet every limit.
+- No slice within the pump's depth is narrower than the bore that's found, to within 1e-10 mm, given
+  radii from 0 to 10 m. That the bore isn't understated is only tested.
+- A bottle's tilt is measured just when it meets every other limit. That's done with your pump and
+  cap, and with up to your volume of perfume, without the headspace.
+- On each slope that's tried, a bottle is said to stand only if no level of perfume from empty to
+  filled was passed over. Each level is checked with the cap on and off, or ruled safe by an estimate
+  that covers a span of them. It's said to tip only if a level that's no higher than filled failed
+  that check. The check's physics, the estimate, where empty and filled lie, and getting from these
+  answers to the printed tilt are only tested.
 
 ## What's only tested
 - The threads: that each trial is carried out, that waiting workers are woken, that a slow trial
   holds up no other, and that the search ends. These run in simulated time and many orders, and
   against a schedule in which no worker idles. A script counts the built program's busy threads,
   with `--workers` and without, where there's a /proc.
-- The measurements, and so that the best outline really holds its volume, takes its pump and stands
-  on its slope. They use floating point, and are compared with textbook solids, and to the last
+- The measurements. They use floating point, and are compared with textbook solids, and to the last
   printed place with a plain model of small generated bottles (src/plain_bottle.tests), which covers
   every amount of perfume, with the cap on and off. That model is sliced too, so the wall is also
   compared with the outline as it's drawn, to within a slice. Slicing can move a capacity by a
-  slice's worth, which is 0.02 ml in a bottle that's 50 mm across.
+  slice's worth at each flat shoulder or rib. A slice is 0.02 ml in a bottle that's 50 mm across.
 - The first steps, how they grow after a success, and which of two shapes that miss a limit is better.
-- The fitted dimension: that it's the least multiple that holds enough.
-- Reading a design, with its `round` line, and printing the report, with its packed size and weight.
-  A printed history is compared with the plain model row by row, and a printed outline, rounded or
-  not, is read back and measured again.
+- The fitted dimension, which is compared with trying each size in turn.
+- Reading a design, with its `round` line, printing the report, with its packed size and weight, and
+  the exit code. A printed history is compared with the plain model row by row, and a printed
+  outline, rounded or not, is read back and measured again.
 
 ## What's checked as it runs
 A result is taken only for a shape that's being measured, and so only once. A design's starts are
