@@ -28,8 +28,8 @@ Run this 240 ml bottle with `--workers 1`, which README.md gives as the way to r
     bowl shoulder neck
     straight 23 neck
 
-- Right: an answer in seconds. With four workers, five runs took 2 to 3 s and 1,100 to 1,450 shapes,
-  and ended at 163.7 or 163.8 g.
+- Right: an answer in seconds. With four workers, five runs took 1.6 to 3.2 s and 1,083 to 1,450
+  shapes, and ended at 163.7 or 163.8 g. (With two or three, it stopped in 0.3 s at 186 g.)
 - Seen: 89 to 131 s in three runs, with nothing printed meanwhile, for 18,898 shapes and 162.4 g. The
   history has 2,940 rows. In 2,551 of its moves no adjusted size changes by as much as 0.1 mm, while
   `heel` travels 38 mm and `chest` 36 mm.
@@ -66,6 +66,7 @@ README.md or NOTES.md allows each of these. "The flask" is designs/packed_flask.
   twice, cut short or through a link, the report piped back in, bad options and a full disk.
 - Twenty flat ribs on a 50 mm bottle. It's said to hold 180.352 ml, and as drawn holds 180.50. That's
   on the safe side, but more than the one slice's worth that README.md gave.
-- Four slips in a scratch copy, which left all 85 claims proved, and failed the tests: each adjusted
-  size went into the outline 0.01 mm too large, a fitted size that was too small was kept, the
-  measurements came from the fitted dimension's start, and the perfume's weight turned the wrong way.
+- Four slips at once in a scratch copy, which left all 85 claims proved, but failed the tests: each
+  adjusted size went into the outline 0.01 mm too large, a fitted size that was too small was kept,
+  the measurements came from the fitted dimension's start, and the perfume's weight turned the wrong
+  way.
