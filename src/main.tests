@@ -208,10 +208,36 @@ fn expect_report(design: Str, exit_code: u8, stdout: Str) {
 
 const too_wide_report: Str = embed "../test/too_wide.out"
 
-test "a search nears the carton's height first, and then its width" with scenarios {
+test "a search nears the carton's height and width together" with scenarios {
   design = "volume 10\ntilt 10\ncarton 35 22\nadjust across 18 from 16 to 32\n"
     + "fit body 30 from 5 to 90\nwall 1.5\nbase 3\nfoot across\nstraight body across\n"
   expect_report(design, 1, too_wide_report)
+}
+
+const equally_wide_report: Str = embed "../test/equally_wide.out"
+
+test "two diameters that are equally too wide are narrowed one at a time" with scenarios {
+  design = "volume 5\ntilt 10\ncarton 45 20\nround 1\nadjust sole 22 from 18 to 26\n"
+    + "adjust chest 22 from 18 to 26\nfit body 20 from 5 to 50\nwall 1\nbase 2\nfoot sole\n"
+    + "straight body chest\ndome 3 9\n"
+  expect_report(design, 0, equally_wide_report)
+}
+
+const tall_then_wide_report: Str = embed "../test/tall_then_wide.out"
+
+test "a bottle that was widened to make it shorter gets back into its carton" with scenarios {
+  design = "volume 5\ntilt 10\ncarton 27 20\nround 1\nadjust sole 19 from 16 to 28\n"
+    + "adjust chest 14 from 12 to 24\nfit body 20 from 5 to 50\nwall 1\nbase 2\nfoot sole\n"
+    + "straight body chest\ndome 3 9\n"
+  expect_report(design, 0, tall_then_wide_report)
+}
+
+const equal_overhang_report: Str = embed "../test/equal_overhang.out"
+
+test "a bottle that's too tall gains room first, so that it can then be shortened" with scenarios {
+  design = "volume 5\ntilt 10\ncarton 25 20\nround 1\nadjust body 28 from 20 to 32\n"
+    + "adjust width 18 from 16 to 22\nwall 1\nbase 2\nfoot width\nstraight body width\n"
+  expect_report(design, 0, equal_overhang_report)
 }
 
 // A slice is measured halfway up, so none of a cone's is as wide as its end.

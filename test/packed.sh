@@ -31,3 +31,9 @@ for workers in 1 4 256; do
   grep -E '^(It|Packed,) ' tuned > expected
   grep -E '^(It|Packed,) ' measured | diff expected -
 done
+
+# It gets into the carton from a start that's too tall, and from one that's too wide in two places.
+sed 's/chest 44/chest 36/' "$flask" | "$PROGRAM" --workers 1 - > tall
+grep -q 'of glass, or 57\.9 g\.$' tall
+sed 's/belly 44/belly 52/; s/chest 44/chest 52/' "$flask" | "$PROGRAM" --workers 1 - > wide
+grep -q 'of glass, or 61\.1 g\.$' wide
