@@ -47,7 +47,12 @@ pub fn measure(design: Design, shape: Shape) -> Measurement {
     not goes_into(carton, design.outline(shape, result.fitted), design.limits)
   }
 
-  Limits { pump, cap, .. } = design.limits
+  // It has no overhang just when it goes in.
+  claim if design.limits.carton is some(carton) {
+    (result.overhang == 0) == goes_into(carton, design.outline(shape, result.fitted), design.limits)
+  }
+
+  Limits { pump, cap, carton, .. } = design.limits
   (fitted, slices) = fit(design, shape)
   outline = design.outline(shape, fitted)
   glass = CubicMillimeters.units(rounded_down(100.0 * slices.glass() / cubes_per_cubic_millimeter))
@@ -55,7 +60,8 @@ pub fn measure(design: Design, shape: Shape) -> Measurement {
   bore = pump.map(inserted => Millimeters.units(slices.bore(inserted.depth)))
   tall = Millimeters.units(outline.height() + max(pump?.part.top else 0, cap?.top else 0))
   wide = millimeters(outline.width())
-  var bottle = Measurement { glass, capacity, bore, tall, wide, tilt: none, fitted }
+  overhang = if carton is some(box) { overhang_of(outline, tall, box) } else { 0 }
+  var bottle = Measurement { glass, capacity, bore, tall, wide, overhang, tilt: none, fitted }
 
   // Until it has a tilt, a bottle that meets every other limit is said to tip.
   if design.limits.verdict(bottle) is :tips {
@@ -64,6 +70,13 @@ pub fn measure(design: Design, shape: Shape) -> Measurement {
   }
 
   bottle
+}
+
+// Every place that's too wide counts, and not just the widest, so that narrowing any of them helps.
+fn overhang_of(outline: Outline, tall: Millimeters, carton: Carton) -> Millimeters {
+  var total = max(tall.units - carton.height, 0) + max(outline.foot - carton.width, 0)
+  for section in outline.sections { total += max(section.diameter - carton.width, 0) }
+  Millimeters.units(total)
 }
 
 spec fn goes_into(carton: Carton, outline: Outline, limits: Limits) -> Bool {

@@ -74,6 +74,19 @@ fn measure_jar(top: Str) -> Measurement {
   measure(design_file.parse("{jar}\n{top}"), [])
 }
 
+// With its cap, the jar is 7 mm tall. Its foot and its sections' tops are 6, 6, 7 and 4 mm across.
+fn overhang_in(carton: Str) -> Text {
+  "{measure_jar("bowl 1 7\ndome 1 4\ncap 1 center 1 top 2\ncarton {carton}").overhang}"
+}
+
+test overhang_in {
+  "7 7"    => "0.00"
+  "6.99 9" => "0.01"
+  "9 6.99" => "0.01"
+  "7 5"    => "4.00"
+  "4 3"    => "14.00"
+}
+
 // Fitting takes for granted that more holds more, which this scan doesn't.
 test "any curve's height or diameter is fitted as a scan would fit it, from any start" {
   top = "{each(Curve.all).name} {each("size 1.2", "0.05 size")}"

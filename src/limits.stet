@@ -8,6 +8,9 @@ pub data Measurement {
   bore: Millimeters? = none,  // This is measured only for a pump.
   tall: Millimeters,          // This includes what stands above the mouth.
   wide: Millimeters,
+  // How much too tall it is for the carton, plus how much too wide its foot and each section's top
+  // are.
+  overhang: Millimeters = 0,
   // The steepest slope that it stands on. That's slow to find, so a bottle that misses another
   // limit has none.
   tilt: Degrees?,
@@ -54,6 +57,13 @@ pub fn Limits.prefers(self, challenger: Measurement, holder: Measurement) -> Boo
 
   claim if @are_met_by(challenger) and not @are_met_by(holder) { result }
 
+  // Of two that miss the carton, the one with less overhang is nearer.
+  claim if @carton_is_missed_by(challenger)
+      and @carton_is_missed_by(holder)
+      and challenger.overhang != holder.overhang {
+    result == (challenger.overhang < holder.overhang)
+  }
+
   verdict = @verdict(challenger)
   if verdict != @verdict(holder) { return Int(verdict) > Int(@verdict(holder)) }
   match verdict {
@@ -77,6 +87,11 @@ pub spec fn Limits.apart_from_tilt_are_met_by(self, bottle: Measurement) -> Bool
     and if @carton is some(carton) {
       bottle.tall.units <= carton.height and bottle.wide.units <= carton.width
     }
+}
+
+// A bottle that's too small or too tight is judged by that, and not by its carton.
+pub spec fn Limits.carton_is_missed_by(self, bottle: Measurement) -> Bool {
+  @verdict(bottle) is :too_tall | :too_wide
 }
 
 // This is why a search needn't look at a shape again: what lost once would lose to every later

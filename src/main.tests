@@ -2,6 +2,7 @@
 // slice.
 import server/scenarios { CommandResult, run_command, start_command }
 import ./plain_bottle { PlainBottle }
+import ./units { millimeters }
 
 // Inside, it's 6 mm across, so it needs 3.54 mm above its base.
 const vial = """
@@ -238,6 +239,40 @@ test "a bottle that's too tall gains room first, so that it can then be shortene
   design = "volume 5\ntilt 10\ncarton 25 20\nround 1\nadjust body 28 from 20 to 32\n"
     + "adjust width 18 from 16 to 22\nwall 1\nbase 2\nfoot width\nstraight body width\n"
   expect_report(design, 0, equal_overhang_report)
+}
+
+type Tenths = Int where 20 <= it <= 50
+
+fn digits(word: Str) -> Int {
+  word.replace(".", "").to_int() else panic("{word} is a number")
+}
+
+test "from any start, each miss of a carton is nearer than the one before" (
+  start: [Tenths; 3],
+  carton: (Tenths, Tenths),
+) with scenarios {
+  (height, width) = (10 * carton.0, 10 * carton.1)
+  workers = each(1, 4)
+  var design = "volume 0.02\ntilt 0\nround 0.1\nwall 0.2\nbase 0.2\ncap 0.01 center 0.1 top 0.5\n"
+  for i, name in ["sole", "belly", "mouth"] {
+    design.add("adjust {name} {millimeters(10 * start[i])} from 2 to 5\n")
+  }
+
+  design.add("fit body 2 from 0.1 to 12\nfoot sole\nbowl 0.5 belly\nstraight body mouth\n")
+  design.add("carton {millimeters(height)} {millimeters(width)}\n")
+  with_tool(() => {
+    rows = run_command("- -w {workers}", input: design).stdout.cut_text("\n\n").0.lines()[2..]
+    var misses = List<(Int, Int, Int)>()
+    for row in rows {
+      sizes = row.words().list()[1..6].map(word => digits(word))
+      tall = 50 + sizes[3] + 50
+      overhang = max(tall - height, 0) + sizes[..3].sum(diameter => max(diameter - width, 0))
+      expect (row.ends_with("too tall") or row.ends_with("too wide")) == (overhang > 0)
+      if overhang > 0 { misses.push((overhang, tall, -sizes[4])) }
+    }
+
+    for i in 1..misses.size { expect misses[i] < misses[i - 1] }
+  })
 }
 
 // A slice is measured halfway up, so none of a cone's is as wide as its end.

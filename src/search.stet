@@ -67,6 +67,15 @@ pub type Search {
         and @center.measurement.glass < old @center.measurement.glass
     }
   }
+
+  // Of two shapes that miss the carton, it never moves to the one with more overhang.
+  claim every method {
+    if @limits.carton_is_missed_by(old @center.measurement)
+        and @limits.carton_is_missed_by(@center.measurement) {
+      @center.measurement.overhang <= old @center.measurement.overhang
+    }
+  }
+
   claim every method {
     @limits == old @limits and @ranges == old @ranges and @unit == old @unit
   }
