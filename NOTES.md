@@ -4,6 +4,8 @@
 - What should `round` do with a range whose ends aren't multiples of the unit? The ticket doesn't
   say, and its nearest multiple can then be outside the range, against rule 4. For now the range
   wins: a start goes to the nearest multiple inside it, and a range that has none is bad input.
+- Does rule 12 cover a shape that sticks out of the carton, but is marked `too small` or `too tight`?
+  For now it doesn't. Those marks rank lower, so the search may take on overhang to cure them.
 
 ## Rules that must always hold
 1. My best shape is replaced only by one that meets every limit, partly used too, and uses less glass.
@@ -21,6 +23,7 @@
 10. With a `round` line, every size that the program chooses is a multiple of my unit.
 11. The measurements that are printed are those of the rounded bottle, and it's called best only if
     it meets every limit.
+12. Of two shapes that miss my carton, the search never moves to the one with more overhang.
 
 ## Other rules
 - A direction's first step is a quarter of its dimension's range, as that's written. A failure cuts

@@ -14,9 +14,9 @@ output was lost.
 
 The search ends where no nudge of one unit helps, which is 0.01 mm unless you ask for round sizes.
 That needn't be the lightest bottle there is, so starting again from it can find a lighter one, and
-an exit with 1 doesn't show that no shape would do. Where it ends depends on the order of the
-results, so only a run with one worker repeats exactly. The flask goes from 65 g of glass to about
-56 to 58 g, in about 0.1 s on four cores.
+an exit with 1 doesn't prove that no shape would do, least of all without a `fit` line. Where it ends
+depends on the order of the results, so only a run with one worker repeats exactly. The flask goes
+from 65 g of glass to about 56 to 58 g, in about 0.1 s on four cores.
 
 ## A design
 [designs/flask.txt](designs/flask.txt) is a whole one. Lengths are in millimeters, from 0.01 to
@@ -96,9 +96,12 @@ and a shoulder of 30.00. It holds 53.077 ml, and takes 60.9 g of glass.
   mouth wide enough.
 - Your start may miss a limit. The search then moves to nearer misses, and calls none of them best.
   A miss is marked with the first of `too small`, `too tight`, `too tall`, `too wide` and `tips` that
-  applies, and a later one is nearer. Meeting a limit exactly is enough. Only a shape that meets the
-  first four is tilted. Closed bottles all hold nothing, and pumps that reach solid glass all have
-  no bore, so the search may give up on either.
+  applies. A later one is nearer, except that `too tall` and `too wide` rank alike. Meeting a limit
+  exactly is enough. Only a shape that meets the first four is tilted. Closed bottles all hold
+  nothing, and pumps that reach solid glass all have no bore, so the search may give up on either.
+- Of two shapes that are each `too tall` or `too wide`, the nearer has less overhang. That's how much
+  too tall it is, plus how much too wide its foot and each section's top are. On a tie, the shorter
+  is nearer, then the one that holds more, and then the earlier stays.
 - A tilted bottle spills nothing, as if it were stoppered.
 - A pump and a cap have no width, and the pump takes no room from the capacity. So allow for them in
   the carton and the headspace.
@@ -117,6 +120,8 @@ Of the search (src/search.stet), for results in any order. The limits are the ca
 pump's bore and the carton's height and width.
 - The best shape is replaced only by one whose measurements meet every limit and show less glass,
   and such a result always replaces it. No result meets the limits with less glass than the best.
+- From a shape that's `too tall` or `too wide`, it never moves to another such shape whose measured
+  overhang is more, and always moves to one whose overhang is less.
 - A result from around an abandoned shape never shrinks a step. If it's a failure, it leaves the
   steps and the queued nudges just as they were. The search never returns to an abandoned shape.
 - A step shrinks only for a failure in its own direction, and to half of the nudge that failed, in
@@ -147,7 +152,8 @@ Of measuring a shape, one function at a time:
 - A fitted size is a multiple of the unit, within its range. That it's the least one that holds
   enough, and that the bottle is then measured at that size, are only tested.
 - If a shape's measurement meets the limits, its outline goes into the carton with the pump and the
-  cap on top. One that goes in is never called too tall or too wide.
+  cap on top. One that goes in is never called too tall or too wide. A shape has no overhang just
+  when it goes in. How much the others have is only tested.
 - No slice within the pump's depth is narrower than the bore that's found, to within 1e-10 mm, given
   radii from 0 to 10 m. That the bore isn't understated is only tested.
 - A bottle's tilt is measured just when it meets every other limit. That's done with your pump and
@@ -168,7 +174,8 @@ Of measuring a shape, one function at a time:
   every amount of perfume, with the cap on and off. That model is sliced too, so the wall is also
   compared with the outline as it's drawn, to within a slice. Slicing can move a capacity by a
   slice's worth at each flat shoulder or rib. A slice is 0.02 ml in a bottle that's 50 mm across.
-- The first steps, how they grow after a success, and which of two shapes that miss a limit is better.
+- The first steps, how they grow after a success, and which of two shapes that miss a limit is better,
+  where overhang doesn't decide it.
 - The fitted dimension, which is compared with trying each size in turn.
 - Reading a design, with its `round` line, printing the report, with its packed size and weight, and
   the exit code. A printed history is compared with the plain model row by row, and a printed

@@ -74,6 +74,11 @@ pub fn measure(design: Design, shape: Shape) -> Measurement {
 
 // Every place that's too wide counts, and not just the widest, so that narrowing any of them helps.
 fn overhang_of(outline: Outline, tall: Millimeters, carton: Carton) -> Millimeters {
+  claim (result == 0)
+    == (tall.units <= carton.height
+      and outline.foot <= carton.width
+      and every section in outline.sections { section.diameter <= carton.width })
+
   var total = max(tall.units - carton.height, 0) + max(outline.foot - carton.width, 0)
   for section in outline.sections { total += max(section.diameter - carton.width, 0) }
   Millimeters.units(total)

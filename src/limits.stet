@@ -31,8 +31,15 @@ pub fn Limits.has_packaging(self) -> Bool {
   @pump is not none or @cap is not none or @carton is not none
 }
 
-// Later cases are better.
-pub type Verdict = too_small | too_tight | too_tall | too_wide | tips | meets
+// A higher rank is better. A bottle can trade height for width, so those two misses rank alike.
+pub table Verdict | rank: Int {
+  too_small       | 0
+  too_tight       | 1
+  too_tall        | 2
+  too_wide        | 2
+  tips            | 3
+  meets           | 4
+}
 
 pub fn Limits.verdict(self, bottle: Measurement) -> Verdict {
   claim (result is :meets) == @are_met_by(bottle)
@@ -65,15 +72,22 @@ pub fn Limits.prefers(self, challenger: Measurement, holder: Measurement) -> Boo
   }
 
   verdict = @verdict(challenger)
-  if verdict != @verdict(holder) { return Int(verdict) > Int(@verdict(holder)) }
+  if verdict.rank != @verdict(holder).rank { return verdict.rank > @verdict(holder).rank }
   match verdict {
     :too_small => challenger.capacity > holder.capacity
     :too_tight => (challenger.bore else 0) > (holder.bore else 0)
-    :too_tall => challenger.tall < holder.tall
-    :too_wide => challenger.wide < holder.wide
+    :too_tall | :too_wide => is_nearer_to_carton(challenger, holder)
     :tips => (challenger.tilt else 0) > (holder.tilt else 0)
     :meets => challenger.glass < holder.glass
   }
+}
+
+fn is_nearer_to_carton(challenger: Measurement, holder: Measurement) -> Bool {
+  if challenger.overhang != holder.overhang { return challenger.overhang < holder.overhang }
+  if challenger.tall != holder.tall { return challenger.tall < holder.tall }
+
+  // A later nudge can give up room to spare, and so save overhang.
+  challenger.capacity > holder.capacity
 }
 
 pub spec fn Limits.are_met_by(self, bottle: Measurement) -> Bool {

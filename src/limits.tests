@@ -24,10 +24,13 @@ test "bottles are ranked by the first limit that they miss, and only then by gla
     Measurement { glass: 2, capacity: 49, bore: 0, tall: 99, wide: 99, tilt: none },
     Measurement { glass: 1, capacity: 90, bore: 0, tall: 10, wide: 10, tilt: none },
     Measurement { glass: 2, capacity: 50, bore: 8, tall: 99, wide: 99, tilt: none },
-    Measurement { glass: 1, capacity: 90, bore: 20, tall: 62, wide: 10, tilt: none },
-    Measurement { glass: 2, capacity: 50, bore: 9, tall: 61, wide: 99, tilt: none },
-    Measurement { glass: 1, capacity: 90, bore: 20, tall: 10, wide: 42, tilt: none },
-    Measurement { glass: 2, capacity: 50, bore: 9, tall: 60, wide: 41, tilt: none },
+    Measurement { glass: 2, capacity: 50, bore: 9, tall: 61, wide: 99, overhang: 60, tilt: none },
+    Measurement { glass: 1, capacity: 90, bore: 20, tall: 10, wide: 41, overhang: 3, tilt: none },
+    Measurement { glass: 1, capacity: 90, bore: 20, tall: 62, wide: 10, overhang: 2, tilt: none },
+    Measurement { glass: 1, capacity: 50, bore: 20, tall: 10, wide: 41, overhang: 2, tilt: none },
+    Measurement { glass: 2, capacity: 90, bore: 9, tall: 10, wide: 42, overhang: 2, tilt: none },
+    Measurement { glass: 2, capacity: 50, bore: 9, tall: 61, wide: 40, overhang: 1, tilt: none },
+    Measurement { glass: 2, capacity: 50, bore: 9, tall: 60, wide: 41, overhang: 1, tilt: none },
     Measurement { glass: 3, capacity: 90, bore: 20, tall: 10, wide: 10, tilt: 5 },
     Measurement { glass: 4, capacity: 50, bore: 9, tall: 60, wide: 40, tilt: 19 },
     Measurement { glass: 31, capacity: 90, bore: 20, tall: 10, wide: 10, tilt: 45 },
@@ -41,8 +44,8 @@ test "bottles are ranked by the first limit that they miss, and only then by gla
 test "of two misses that are as near, the earlier stays, even if it has more glass" {
   miss = each(
     Measurement { ..just_enough, bore: 8, tilt: none },
-    Measurement { ..just_enough, tall: 61, tilt: none },
-    Measurement { ..just_enough, wide: 41, tilt: none },
+    Measurement { ..just_enough, tall: 61, overhang: 1, tilt: none },
+    Measurement { ..just_enough, wide: 41, overhang: 1, tilt: none },
   )
   expect not limits.prefers(Measurement { ..miss, glass: 1 }, miss)
 }
