@@ -88,6 +88,20 @@ pub fn PlainBottle.bore(self, depth: F64) -> F64 {
   reached.map(ring => 2.0 * ring.inner).min() else panic("a pump reaches the top ring")
 }
 
+// An opening is the mouth, or a ring that's narrower inside than some ring below it.
+pub fn PlainBottle.narrowest_opening(self) -> F64 {
+  openings = @rings.filter(ring => {
+    ring.height == @rings[0].height
+      or @rings.any(other => other.height < ring.height and other.inner > ring.inner)
+  })
+
+  openings.map(ring => 2.0 * ring.inner).min() else panic("a bottle has a mouth")
+}
+
+pub fn PlainBottle.solid_height(self) -> F64 {
+  F64(@rings.count(ring => ring.inner == 0.0)) * thickness
+}
+
 // Returns the angle that the wet part of the ring spans, under a surface that crosses the axis at
 // this level.
 fn Ring.wet_angle(self, level: F64, slope: F64) -> F64 {
