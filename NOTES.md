@@ -24,6 +24,7 @@
 11. The measurements that are printed are those of the rounded bottle, and it's called best only if
     it meets every limit.
 12. Of two shapes that miss my carton, the search never moves to the one with more overhang.
+13. A best outline with an opening under 3 mm, or solid above its base, always says so.
 
 ## Other rules
 - A direction's first step is a quarter of its dimension's range, as that's written. A failure cuts
@@ -38,6 +39,5 @@
 - A pump that ends exactly on top of the base hasn't reached solid glass. One that's 0.01 mm longer has,
   and so has one that's longer than the bottle.
 - The packed weight is added up first, and then rounded to the nearest 0.1 g.
-- Where the outline is no wider than two walls, the bottle is closed, and all that's below is solid glass.
 - A fitted dimension that can't make the bottle hold enough takes the largest multiple in its range.
 - A dimension that the outline doesn't use is refused, and so is fitting the wall or the base.

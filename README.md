@@ -89,11 +89,25 @@ bottle that's measured and held to the limits. Without the line, the unit is 0.0
 With the line above and one worker, the packed flask ends with a heel of 10.50 mm, a belly of 41.00
 and a shoulder of 30.00. It holds 53.077 ml, and takes 60.9 g of glass.
 
+## Warnings
+A best outline may be hard to fill, or may have gone solid. It's still the best, and the exit code is
+still 0, but its report ends with each of these that applies:
+
+    Its narrowest opening is only 0.01 mm across.
+    Its lowest 37.51 mm are solid glass.
+
+- An opening is the mouth, or any slice that's narrower inside than some slice below it, so a tapered
+  bottom is none. The least inside diameter of any is rounded down, and given if it's under 3.00 mm.
+- Where the outline is no wider than two walls, the bottle is closed, and all that's below is solid
+  glass. The solid height is given if it's more than the base.
+
 ## Limits
+- The capacity, bore and tilt are those of the slices, and can differ a little from those of the
+  curves as they're drawn.
 - A fitted dimension is the least that holds the volume and headspace, and never grows to stop the
   bottle from tipping or to take the pump. So fit a height, and not the foot or the neck.
-- Without a pump, any opening will do, even a bore of 0.01 mm. It's then your ranges that keep a
-  mouth wide enough.
+- Without a pump, or below its depth, any opening will do, even one of 0.01 mm. You get a warning,
+  but it's your ranges that keep a mouth or a waist wide enough.
 - Your start may miss a limit. The search then moves to nearer misses, and calls none of them best.
   A miss is marked with the first of `too small`, `too tight`, `too tall`, `too wide` and `tips` that
   applies. A later one is nearer, except that `too tall` and `too wide` rank alike. Meeting a limit
@@ -176,6 +190,7 @@ Of measuring a shape, one function at a time:
   slice's worth at each flat shoulder or rib. A slice is 0.02 ml in a bottle that's 50 mm across.
 - The first steps, how they grow after a success, and which of two shapes that miss a limit is better,
   where overhang doesn't decide it.
+- The warnings. Those in the reports of small generated bottles are compared with the plain model's.
 - The fitted dimension, which is compared with trying each size in turn.
 - Reading a design, with its `round` line, printing the report, with its packed size and weight, and
   the exit code. A printed history is compared with the plain model row by row, and a printed

@@ -7,7 +7,10 @@ import ./outline { Outline }
 import ./search { Center, Search }
 import ./slices { Slices }
 import ./tipping { glass_density, perfume_density }
-import ./units { millimeters }
+import ./units { Length, Millimeters, millimeters }
+
+// A bottle with a narrower opening is hard to fill.
+const narrow_opening: Millimeters = 3
 
 pub fn text(design: Design, search: Search) -> Text {
   // Only the search's last shape is called best, and only if it meets every limit.
@@ -76,14 +79,29 @@ fn best(design: Design, center: Center) -> Text {
   tilt = bottle.tilt else panic("a bottle that meets the limits has been tilted")
   grams = glass_weight(bottle).to_fixed(1)
   outline = design.outline(center.shape, bottle.fitted)
+  slices = Slices(outline)
+  packing = if design.limits.has_packaging() { packed(design, bottle) } else { "" }
   """
     Best outline
     {design_lines(outline)}
-    {drawing.cutaway(Slices(outline))}
+    {drawing.cutaway(slices)}
     It holds {bottle.capacity} ml, and stands on a slope of {tilt} degrees.
     It takes {bottle.glass} mm³ of glass, or {grams} g.
-    {if design.limits.has_packaging() { packed(design, bottle) } else { "" }}
+    {packing}{warnings(slices, outline.base)}
     """
+}
+
+// No limit rules these out, and the outline's own lines don't show them.
+fn warnings(slices: Slices, base: Length) -> Text {
+  var lines = ""
+  opening = Millimeters.units(slices.narrowest_opening())
+  if opening < narrow_opening {
+    lines.add("Its narrowest opening is only {opening} mm across.\n")
+  }
+
+  solid = Millimeters.units(slices.solid_height())
+  if solid > millimeters(base) { lines.add("Its lowest {solid} mm are solid glass.\n") }
+  lines
 }
 
 fn glass_weight(bottle: Measurement) -> F64 { F64(bottle.glass) / 1000.0 * glass_density }

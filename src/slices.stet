@@ -33,8 +33,29 @@ pub fn Slices.bore(self, depth: Length) -> Int {
     if 0.0 <= radius <= 1e6 { F64(result) <= 2.0 * radius + 1e-8 }
   }
 
-  narrowest = @inner.last_items(depth).min() else panic("a bottle has a slice")
-  (2.0 * narrowest + float_error).floor().to_int() else panic("a radius is finite")
+  whole_diameter(@inner.last_items(depth).min() else panic("a bottle has a slice"))
+}
+
+// Returns the least inside diameter of any opening, rounded down. An opening is the mouth, or a
+// slice that's narrower inside than some slice below it, so a tapered bottom is none.
+pub fn Slices.narrowest_opening(self) -> Int {
+  var narrowest = @inner.last() else panic("a bottle has a slice")
+  var widest_below = 0.0
+  for radius in @inner {
+    if radius < widest_below and radius < narrowest { narrowest = radius }
+    if radius > widest_below { widest_below = radius }
+  }
+
+  whole_diameter(narrowest)
+}
+
+// Returns the height of the solid glass at the bottom, which includes the base.
+pub fn Slices.solid_height(self) -> Size {
+  @inner.find_where(radius => radius > 0.0) else @inner.size
+}
+
+fn whole_diameter(radius: F64) -> Int {
+  (2.0 * radius + float_error).floor().to_int() else panic("a radius is finite")
 }
 
 // An outline is narrowest at the end of a section, and where it's level there, the middle of the

@@ -73,6 +73,13 @@ test "a funnel's bore is rounded down, but not below a whole hundredth that it h
   }
 }
 
+// Rounding error mustn't make any of these slices seem narrower than the one below.
+test "a bottle that only widens has no opening but its mouth, however gently it widens" {
+  (curve, height, flare) = (each(Curve.all), each(1, 300, 100_000), each(0, 1, 2000))
+  slices = bottle(each(7, 250), 1, 600, [(curve, height, 600 + flare), (:straight, 300, 3000)])
+  expect slices.narrowest_opening() == slices.bore(1)
+}
+
 fn plain_inset(outer: [F64], wall: Int) -> List<F64> {
   List.filled_by(outer.size, i => {
     var least = F64.infinity()
