@@ -170,6 +170,8 @@ Of measuring a shape, one function at a time:
   when it goes in. How much the others have is only tested.
 - No slice within the pump's depth is narrower than the bore that's found, to within 1e-10 mm, given
   radii from 0 to 10 m. That the bore isn't understated is only tested.
+- In the same way, no opening is narrower than the narrowest that's found. That it isn't understated,
+  and that the report then warns of it, are only tested.
 - A bottle's tilt is measured just when it meets every other limit. That's done with your pump and
   cap, and with up to your volume of perfume, without the headspace.
 - On each slope that's tried, a bottle is said to stand only if no level of perfume from empty to

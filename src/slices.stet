@@ -36,17 +36,36 @@ pub fn Slices.bore(self, depth: Length) -> Int {
   whole_diameter(@inner.last_items(depth).min() else panic("a bottle has a slice"))
 }
 
-// Returns the least inside diameter of any opening, rounded down. An opening is the mouth, or a
-// slice that's narrower inside than some slice below it, so a tapered bottom is none.
+// Returns the least inside diameter of any opening, rounded down.
 pub fn Slices.narrowest_opening(self) -> Int {
+  // No opening is narrower.
+  claim if @inner.all(radius => 0.0 <= radius <= 1e6) {
+    every slice, radius in @inner {
+      if @is_opening(slice) { F64(result) <= 2.0 * radius + 1e-8 }
+    }
+  }
+
   var narrowest = @inner.last() else panic("a bottle has a slice")
   var widest_below = 0.0
-  for radius in @inner {
+  for at, radius in @inner {
+    invariant if @inner.all(other => 0.0 <= other <= 1e6) {
+      0.0 <= widest_below and 0.0 <= narrowest <= @inner[@inner.size - 1] and every slice in 0..at {
+        @inner[slice] <= widest_below and if @is_opening(slice) { narrowest <= @inner[slice] }
+      }
+    }
+
     if radius < widest_below and radius < narrowest { narrowest = radius }
     if radius > widest_below { widest_below = radius }
   }
 
   whole_diameter(narrowest)
+}
+
+// An opening is the mouth, or a slice that's narrower inside than some slice below it. So a tapered
+// bottom is none.
+spec fn Slices.is_opening(self, slice: Int) -> Bool {
+  0 <= slice < @inner.size
+    and (slice == @inner.size - 1 or any below in 0..slice { @inner[slice] < @inner[below] })
 }
 
 // Returns the height of the solid glass at the bottom, which includes the base.
