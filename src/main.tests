@@ -464,6 +464,32 @@ test "a second unit, a bad one, or one that a range has no multiple of is bad in
   })
 }
 
+// It's closed, so the search never moves. It tries ten nudges in a wide range, and one in a narrow.
+fn design_with_shapes(count: Int) -> Text {
+  ranges = List.filled((count - 1) / 10, "0.33 from 0.01 to 0.65")
+    + List.filled((count - 1) % 10, "0.01 from 0.01 to 0.02")
+  var design = "volume 1\ntilt 0\nwall 0.4\nbase 0.01\nfoot 0.5\n"
+  for i, range in ranges {
+    design.add("adjust ring{i} {range}\nstraight 0.01 ring{i}\n")
+  }
+
+  design
+}
+
+test "a long search says so at each 1000th shape, counting the start" with scenarios {
+  workers = each(1, 7)
+  (count, stderr) = each(
+    (999, ""),
+    (1000, "Still searching: 1000 shapes measured.\n"),
+    (2000, "Still searching: 1000 shapes measured.\nStill searching: 2000 shapes measured.\n"),
+  )
+  with_tool(() => {
+    ran = run_command("- -w {workers}", input: design_with_shapes(count))
+    expect ran.exit_code == 1 and ran.stdout.contains("\nShapes measured: {count}\n")
+    expect ran.stderr == stderr and not ran.stdout.contains("Still")
+  })
+}
+
 test "bad input exits with 2" with scenarios {
   with_tool(() => {
     expect run_command("x")
