@@ -1,5 +1,6 @@
 import random
 import sim
+import server/scenarios { start_command }
 import ./limits { Limits }
 import ./pattern { Range }
 import ./units { CubicMillimeters }
@@ -117,4 +118,35 @@ test "a run is one in which no worker waits while there's a trial for it" {
   expect Clock.monotonic() - began == ideal_time
   expect search.tried.keys() == ideal.tried.keys()
   expect search.abandoned == ideal.abandoned and search.center == ideal.center
+}
+
+// Measures the start and 2,100 more shapes, and logs the end of each of those trials.
+fn long_search(count: WorkerCount, seed: Int) -> u8 {
+  ranges = List.filled(210, Range { least: 1, most: 65 })
+  middle: Shape = List.filled(210, 33)
+  search = Search(Limits { capacity: 50, tilt: 20 }, ranges, 1, middle, valley(start))
+  _ = run(search, count, shape => {
+    nudged_at = shape.find_where(size => size != 33) else panic("the start isn't handed out")
+    _ = tasks.sleep(time_to_measure([nudged_at + 1, shape[nudged_at]], seed))
+    Log.line("measured")
+    valley(start)
+  })
+
+  0
+}
+
+test "each 1000th result is told of before the next, however many trials are running"
+    with scenarios {
+  (count, seed) = (each(1, 2, 16, 100), each(0..2))
+  var stderr = ""
+  for measured in 2..=2101 {
+    stderr.add("measured\n")
+    if measured % 1000 == 0 { stderr.add("Still searching: {measured} shapes measured.\n") }
+  }
+
+  sim.set_max_delay(0ms)
+  scenarios.run(() => long_search(count, seed), autostart: false, () => {
+    process = start_command("")
+    expect process.wait_for_exit(forever) == 0 and process.stderr() == stderr
+  })
 }
