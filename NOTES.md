@@ -35,6 +35,7 @@
 - When the queue runs dry, shorter nudges are queued before the longer ones have failed.
 - A trial that's running isn't withdrawn, and wins if it beats the shape that's current when it ends.
 - On a tie, the earlier shape stays.
+- A `Still searching` line is dropped, and not written later, if standard error has no room for it.
 - Capacity is rounded down to 0.001 ml, tilt to 0.01 degree and glass to 0.01 mm³, before comparing.
 - A pump that ends exactly on top of the base hasn't reached solid glass. One that's 0.01 mm longer has,
   and so has one that's longer than the bottle.

@@ -18,6 +18,10 @@ an exit with 1 doesn't prove that no shape would do, least of all without a `fit
 depends on the order of the results, so only a run with one worker repeats exactly. The flask goes
 from 65 g of glass to about 56 to 58 g, in about 0.1 s on four cores.
 
+A search can take minutes, though. After each 1000 shapes, counting your own, it writes a line such
+as `Still searching: 1000 shapes measured.` to standard error. If that can't be written, the search
+goes on without it.
+
 ## A design
 [designs/flask.txt](designs/flask.txt) is a whole one. Lengths are in millimeters, from 0.01 to
 10000, with at most two places. `#` begins a comment.
@@ -185,6 +189,8 @@ Of measuring a shape, one function at a time:
   holds up no other, and that the search ends. These run in simulated time and many orders, and
   against a schedule in which no worker idles. A script counts the built program's busy threads,
   with `--workers` and without, where there's a /proc.
+- The `Still searching` lines: that each comes on time and in order, and that the search goes on if
+  standard error is closed, full or stalled.
 - The measurements. They use floating point, and are compared with textbook solids, and to the last
   printed place with a plain model of small generated bottles (src/plain_bottle.tests), which covers
   every amount of perfume, with the cap on and off. That model is sliced too, so the wall is also

@@ -23,6 +23,7 @@ pub type Search {
   turn: Direction = 0,  // Directions take turns, so that frequent withdrawals starve none of them.
   pub readonly tried: Set<Shape>,  // This includes the shapes that are still being measured.
   running: Set<Shape> = Set(),
+  pub readonly measured_count: Size = 1,
   pub readonly withdrawn_count: Size = 0,
   pub readonly late_count: Size = 0,
   results: ProofOnly<List<Center>>,  // the start, and then every result in the order that they came
@@ -39,6 +40,7 @@ pub type Search {
     @tried.has(shape) == (@running.has(shape) or has_shape(@results, shape))
   }
   claim every measured in @results { not @running.has(measured.shape) }
+  claim @measured_count == @results.size
 
   // Every shape that was handed out, and so each one in the history, has only multiples of the
   // unit.
@@ -221,6 +223,7 @@ pub fn Search.record(edit self, trial: Trial, measurement: Measurement) {
 
   is_late = trial.around != @center.shape
   @running.swap_remove(trial.shape)
+  @measured_count += 1
   if is_late { @late_count += 1 }
 
   measured = Center { trial_number: trial.number, shape: trial.shape, measurement }

@@ -6,6 +6,7 @@ import cores
 import tasks
 import ./limits { Measurement }
 import ./pattern { Shape, nudged }
+import ./progress { LineCount, Progress, Turns }
 import ./search { Search, Trial, is_surrounded }
 
 // The runtime starts no more threads than this.
@@ -45,7 +46,8 @@ fn SharedSearch.next_job(edit self) -> Job? {
   if @search.is_finished() { :stop } else { :measure(try @search.next_trial()) }
 }
 
-fn SharedSearch.record(edit self, trial: Trial, measurement: Measurement) {
+// Returns how many shapes have now been measured.
+fn SharedSearch.record(edit self, trial: Trial, measurement: Measurement) -> Size {
   // The search gets each result once, just as it came.
   claim Search.record.calls.size == 1
   claim before Search.record(_, recorded, measured) {
@@ -55,6 +57,7 @@ fn SharedSearch.record(edit self, trial: Trial, measurement: Measurement) {
   // allow(slow-guard): it's a few steps for each dimension, once for each trial.
   @search.record(trial, measurement)
   result_recorded.wake_all()
+  @search.measured_count
 }
 
 // Nothing cancels the workers, so only a bug could end them early.
@@ -70,10 +73,11 @@ pub fn run(
   count: WorkerCount,
   measure: concurrent fn(Shape) -> Measurement,
 ) -> Search {
-  with Coordinator = SharedSearch { search } {
+  with Coordinator = SharedSearch { search }, Turns = LineCount() {
     cores.each(count, _ => {
+      var progress = Progress()
       while result_recorded.wait_for_item(() => Coordinator.next_job()) is :ok(:measure(trial)) {
-        carry_out(trial, measure)
+        progress.show(carry_out(trial, measure))
       }
     })
 
@@ -81,7 +85,8 @@ pub fn run(
   }
 }
 
-fn carry_out(trial: Trial, measure: fn(Shape) -> Measurement) {
+// Returns how many shapes have now been measured.
+fn carry_out(trial: Trial, measure: fn(Shape) -> Measurement) -> Size {
   // The trial is measured once, and recorded once with that measurement.
   claim call_measure.calls.size == 1 and Coordinator.record.calls.size == 1
   claim before Coordinator.record(recorded, measurement) {
