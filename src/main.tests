@@ -464,6 +464,14 @@ test "a second unit, a bad one, or one that a range has no multiple of is bad in
   })
 }
 
+const lone_return_report: Str = embed "../test/lone_return.out"
+
+test "the line after a comment that ends with a lone CR counts" with scenarios {
+  design = "volume 5\r\ntilt 10 # a note\rheadspace 3\nfit body 20 from 5 to 60\nwall 1\nbase 2\n"
+    + "foot 22\nstraight body 22\n"
+  expect_report(design, 0, lone_return_report)
+}
+
 // It's closed, so the search never moves. It tries ten nudges in a wide range, and one in a narrow.
 fn design_with_shapes(count: Int) -> Text {
   ranges = List.filled((count - 1) / 10, "0.33 from 0.01 to 0.65")
