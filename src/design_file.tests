@@ -20,6 +20,41 @@ test "the flask" {
   }
 }
 
+table LineEnd | text: Str {
+  lf          | "\n"
+  cr          | "\r"
+  cr_lf       | "\r\n"
+}
+
+test "every line is read and numbered, however each one ends" (
+  endings: [(Bool, LineEnd); 21],
+  is_last_ended: Bool,
+) {
+  var text = "", previous = LineEnd.lf
+  for i, line in flask.lines() {
+    expect parse("{text}cork") fails Mistake { line_number: some(number), .. } and number == i + 1
+
+    // A CR, an empty line and an LF would be one CR LF.
+    (has_comment, end) = endings[i]
+    is_joined = previous == :cr and line.is_empty() and end == :lf
+    text.add(
+      "{line}{if has_comment { "# a note" } else if is_joined { " " } else { "" }}{end.text}"
+    )
+    previous = end
+  }
+
+  expect parse(if is_last_ended { text } else { text.trim_end() }) == parse(flask)
+}
+
+// An editor may show any of these as the end of a line.
+test "a comment hides no line behind another kind of line break" {
+  mark = each("\u{b}", "\u{c}", "\u{85}", "\u{2028}", "\u{2029}")
+  expect complaint("headspace 3", "# a note{mark}{each("", "# another{mark}")}headspace 3")
+    == "line 3: a line has to end with LF, CR LF or CR"
+  expect complaint("headspace 3", "headspace 3 # a note{mark} {each("", "# another")}")
+    == "accepted"
+}
+
 test "a length reads back as it's printed" (length: Length) {
   expect read_length("{millimeters(length)}") == length
 }
