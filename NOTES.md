@@ -25,6 +25,7 @@
     it meets every limit.
 12. Of two shapes that miss my carton, the search never moves to the one with more overhang.
 13. A best outline with an opening under 3 mm, or solid above its base, always says so.
+14. No line of my design is silently ignored, however it ends.
 
 ## Other rules
 - A direction's first step is a quarter of its dimension's range, as that's written. A failure cuts
@@ -42,3 +43,5 @@
 - The packed weight is added up first, and then rounded to the nearest 0.1 g.
 - A fitted dimension that can't make the bottle hold enough takes the largest multiple in its range.
 - A dimension that the outline doesn't use is refused, and so is fitting the wall or the base.
+- A vertical tab, a form feed, U+0085, U+2028 and U+2029 don't end a line. A comment in which words
+  follow one of them, without a new `#`, is refused, since those would look like a line of their own.

@@ -24,7 +24,7 @@ goes on without it.
 
 ## A design
 [designs/flask.txt](designs/flask.txt) is a whole one. Lengths are in millimeters, from 0.01 to
-10000, with at most two places. `#` begins a comment.
+10000, with at most two places. `#` begins a comment. A line ends with LF, CR LF or a lone CR.
 
 | Line | Meaning |
 |-|-|

@@ -18,13 +18,37 @@ pub Mistake is Shown {
 
 pub fn parse(text: Str) -> Design {
   var draft = Draft {}
-  for index, line in text.trim_prefix("\u{feff}").lines() {
-    draft.add_line(line.cut('#').0.words().list()) catch mistake {
+  with_lf = text.trim_prefix("\u{feff}").replace("\r\n", "\n").replace("\r", "\n")
+  for index, line in with_lf.lines() {
+    draft.add_line(read_words(line)) catch mistake {
       fail Mistake { ..mistake, line_number: index + 1 }
     }
   }
 
   draft.finish()
+}
+
+fn read_words(line: Str) -> List<Str> {
+  (content, comment) = line.cut('#')
+  if comment is some(ignored) and hides_a_line(ignored) {
+    fail Mistake { message: "a line has to end with LF, CR LF or CR" }
+  }
+
+  content.words().list()
+}
+
+// An editor may show a new line after these other breaks, and its words mustn't be silently lost.
+fn hides_a_line(comment: Str) -> Bool {
+  var looks_like_comment = true
+  for char in comment.chars {
+    match char {
+      '\u{b}' | '\u{c}' | '\u{85}' | '\u{2028}' | '\u{2029}' => looks_like_comment = false
+      '#' => looks_like_comment = true
+      else => if not looks_like_comment and not char.is_space() { return true }
+    }
+  }
+
+  false
 }
 
 type Draft {
