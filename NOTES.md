@@ -1,9 +1,6 @@
 # Notes
 
 ## Open questions
-- What should `round` do with a range whose ends aren't multiples of the unit? The ticket doesn't
-  say, and its nearest multiple can then be outside the range, against rule 4. For now the range
-  wins: a start goes to the nearest multiple inside it, and a range that has none is bad input.
 - Does rule 12 cover a shape that sticks out of the carton, but is marked `too small` or `too tight`?
   For now it doesn't. Those marks rank lower, so the search may take on overhang to cure them.
 
