@@ -1,8 +1,19 @@
-// These tests run the real main on a simulated machine. Their bottles are tiny, to be quick to
-// slice.
+// These tests run the real main on a simulated machine. Those on one subject, such as the carton,
+// are in command/, and share the helpers here.
 import server/scenarios { CommandResult, run_command, start_command }
 import ./plain_bottle { PlainBottle }
 import ./units { millimeters }
+
+pub fn run_bottle(arguments: Str, input: Str = "") -> CommandResult {
+  var ran = CommandResult {}
+  with_tool(() => { ran = run_command(arguments, input: input) })
+  ran
+}
+
+// Expects one worker to print just this report.
+pub fn expect_report(design: Str, exit_code: u8, report: Str) {
+  expect run_bottle("-w 1 -", design) == CommandResult { exit_code, stdout: report }
+}
 
 // Inside, it's 6 mm across, so it needs 3.54 mm above its base.
 const vial = """
@@ -123,87 +134,6 @@ test "the search doesn't seal the mouth to save glass" with scenarios {
     top = "adjust mouth 1.6 from 0.2 to 1.8\ndome 1 2.4\ndome 3 mouth"
     ran = run_command("- -w 1", input: jar + top)
     expect ran.exit_code == 0 and ran.stdout.contains("\ndome 3.00 1.01\n")
-  })
-}
-
-// It stands on 25.14 degrees when it's filled, and on far less with about 22 ml left.
-fn squat_bottle(tilt: Str, foot: Str) -> Text {
-  outline = "wall 2\nbase 3\nfoot {foot}\nbowl 10 70\nstraight 7.23 70\ndome 6 15\nstraight 8 15"
-  "volume 50\nheadspace 3\ntilt {tilt}\n{outline}\n"
-}
-
-// This one has bad amounts of 16 and 76 ml, and the smaller is the worse.
-const large_gourd = "volume 95\ntilt 15\nwall 1\nbase 3\nfoot 14\n"
-  + "bowl 7 100\ndome 4 10\nstraight 18 10\nbowl 11 80\ndome 9 12\nstraight 4 12\n"
-
-// Its bad amounts are 9 and 41 ml, and the larger is the worse.
-const small_gourd = "volume 54\ntilt 13\nwall 1\nbase 2\nfoot 10\n"
-  + "bowl 4 100\ndome 3 10\nstraight 16 10\nbowl 9 80\ndome 4 12\nstraight 4 12\n"
-
-test "a bottle that tips when it's partly used isn't called best" with scenarios {
-  (design, row, tilt, wanted) = each(
-    (squat_bottle("25", "12.6"), " 53.016  16.82   20312.42", "16.82", "25.00"),
-    (squat_bottle("23.91", "17"), " 53.476  23.90   20525.27", "23.90", "23.91"),
-    (large_gourd, "100.096  14.36   32526.55", "14.36", "15.00"),
-    (small_gourd, " 57.060  12.91   28392.23", "12.91", "13.00"),
-  )
-  stdout = """
-    History
-    trial  holds ml   tilt  glass mm³
-        1   {row}  tips
-
-    Shapes measured: 1
-    Results that came after the search had moved on: 0
-    Queued trials withdrawn: 0
-
-    No shape that was tried meets every limit.
-    The nearest stands on a slope of {tilt} degrees, and has to stand on {wanted}.
-
-    """
-  with_tool(() => {
-    expect run_command("-w 1 -", input: design) == CommandResult { exit_code: 1, stdout }
-  })
-}
-
-// It would tip sooner with more than its stated volume inside.
-const roomy_dish = "volume 10\nheadspace 40\ntilt 10\nwall 1\nbase 1\nfoot 11\nbowl 12 90\ndome 3 15\nstraight 5 15\n"
-
-const fitted_dish =
-  "volume 100\nheadspace 5\ntilt 20\nfit body 5 from 0.5 to 30\nwall 1.5\nbase 2\nfoot 21.9\n"
-    + "bowl 10 100\nstraight body 100\ndome 4 15\nstraight 8 15\n"
-
-// This one is worst when it's filled.
-const tumbler = "volume 50\ntilt 20\nwall 2\nbase 4\nfoot 40\nstraight 56 40\n"
-
-test "the best outline's slope is that of its worst amount, up to the stated volume"
-    with scenarios {
-  // A foot of 16.99 mm would be lighter, and tips.
-  barely_standing = "adjust sole 17 from 16.99 to 17\n" + squat_bottle("23.90", "sole")
-  (design, row, holds, tilt) = each(
-    (barely_standing, "17.00    53.476  23.90   20525.27", "53.476", "23.90"),
-    (roomy_dish, "  54.161  10.92   13470.62", "54.161", "10.92"),
-    (fitted_dish, "6.71   105.024  20.73   28025.95", "105.024", "20.73"),
-    (tumbler, "  52.929  37.91   17442.12", "52.929", "37.91"),
-  )
-  with_tool(() => {
-    ran = run_command("-w 1 -", input: design)
-    expect ran.exit_code == 0 and ran.stdout.contains(" mm³\n    1  {row}\n\n")
-    expect ran.stdout.contains("\nIt holds {holds} ml, and stands on a slope of {tilt} degrees.\n")
-  })
-}
-
-test "the search doesn't narrow the foot until a partly used bottle tips" with scenarios {
-  workers = each(1, 4)
-  with_tool(() => {
-    design = "adjust sole 40 from 10 to 50\n" + squat_bottle("25", "sole")
-    ran = run_command("- -w {workers}", input: design)
-    expect ran.exit_code == 0 and ran.stdout.contains("\nfoot 17.66\n")
-  })
-}
-
-fn expect_report(design: Str, exit_code: u8, stdout: Str) {
-  with_tool(() => {
-    expect run_command("-w 1 -", input: design) == CommandResult { exit_code, stdout }
   })
 }
 
