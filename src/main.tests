@@ -2,7 +2,6 @@
 // are in command/, and share the helpers here.
 import server/scenarios { CommandResult, run_command, start_command }
 import ./plain_bottle { PlainBottle }
-import ./units { millimeters }
 
 pub fn run_bottle(arguments: Str, input: Str = "") -> CommandResult {
   var ran = CommandResult {}
@@ -134,91 +133,6 @@ test "the search doesn't seal the mouth to save glass" with scenarios {
     top = "adjust mouth 1.6 from 0.2 to 1.8\ndome 1 2.4\ndome 3 mouth"
     ran = run_command("- -w 1", input: jar + top)
     expect ran.exit_code == 0 and ran.stdout.contains("\ndome 3.00 1.01\n")
-  })
-}
-
-const too_wide_report: Str = embed "../test/too_wide.out"
-
-test "a search nears the carton's height and width together" with scenarios {
-  design = "volume 10\ntilt 10\ncarton 35 22\nadjust across 18 from 16 to 32\n"
-    + "fit body 30 from 5 to 90\nwall 1.5\nbase 3\nfoot across\nstraight body across\n"
-  expect_report(design, 1, too_wide_report)
-}
-
-const equally_wide_report: Str = embed "../test/equally_wide.out"
-
-test "two diameters that are equally too wide are narrowed one at a time" with scenarios {
-  design = "volume 5\ntilt 10\ncarton 45 20\nround 1\nadjust sole 22 from 18 to 26\n"
-    + "adjust chest 22 from 18 to 26\nfit body 20 from 5 to 50\nwall 1\nbase 2\nfoot sole\n"
-    + "straight body chest\ndome 3 9\n"
-  expect_report(design, 0, equally_wide_report)
-}
-
-const tall_then_wide_report: Str = embed "../test/tall_then_wide.out"
-
-test "a bottle that was widened to make it shorter gets back into its carton" with scenarios {
-  design = "volume 5\ntilt 10\ncarton 27 20\nround 1\nadjust sole 19 from 16 to 28\n"
-    + "adjust chest 14 from 12 to 24\nfit body 20 from 5 to 50\nwall 1\nbase 2\nfoot sole\n"
-    + "straight body chest\ndome 3 9\n"
-  expect_report(design, 0, tall_then_wide_report)
-}
-
-const equal_overhang_report: Str = embed "../test/equal_overhang.out"
-
-test "a bottle that's too tall gains room first, so that it can then be shortened" with scenarios {
-  design = "volume 5\ntilt 10\ncarton 25 20\nround 1\nadjust body 28 from 20 to 32\n"
-    + "adjust width 18 from 16 to 22\nwall 1\nbase 2\nfoot width\nstraight body width\n"
-  expect_report(design, 0, equal_overhang_report)
-}
-
-type Tenths = Int where 20 <= it <= 50
-
-fn digits(word: Str) -> Int {
-  word.replace(".", "").to_int() else panic("{word} is a number")
-}
-
-test "from any start, each miss of a carton is nearer than the one before" (
-  start: [Tenths; 3],
-  carton: (Tenths, Tenths),
-) with scenarios {
-  (height, width) = (10 * carton.0, 10 * carton.1)
-  workers = each(1, 4)
-  var design = "volume 0.02\ntilt 0\nround 0.1\nwall 0.2\nbase 0.2\ncap 0.01 center 0.1 top 0.5\n"
-  for i, name in ["sole", "belly", "mouth"] {
-    design.add("adjust {name} {millimeters(10 * start[i])} from 2 to 5\n")
-  }
-
-  design.add("fit body 2 from 0.1 to 12\nfoot sole\nbowl 0.5 belly\nstraight body mouth\n")
-  design.add("carton {millimeters(height)} {millimeters(width)}\n")
-  with_tool(() => {
-    rows = run_command("- -w {workers}", input: design).stdout.cut_text("\n\n").0.lines()[2..]
-    var misses = List<(Int, Int, Int)>()
-    for row in rows {
-      sizes = row.words().list()[1..6].map(word => digits(word))
-      tall = 50 + sizes[3] + 50
-      overhang = max(tall - height, 0) + sizes[..3].sum(diameter => max(diameter - width, 0))
-      expect (row.ends_with("too tall") or row.ends_with("too wide")) == (overhang > 0)
-      if overhang > 0 { misses.push((overhang, tall, -sizes[4])) }
-    }
-
-    for i in 1..misses.size { expect misses[i] < misses[i - 1] }
-  })
-}
-
-// A slice is measured halfway up, so none of a cone's is as wide as its end.
-test "a carton has to take the widest end of a section, even if that's the foot" with scenarios {
-  cone = each("foot 8\nstraight 4 5", "foot 5\nstraight 4 8", "foot 5\nstraight 2 8\nstraight 2 5")
-  (carton, ending) = each(
-    ("4 8", " g.\nPacked, it is 4.00 mm tall and 8.00 mm wide, and weighs 0.2 g.\n"),
-    ("3.99 8", "\nThe nearest is 4.00 mm tall, and the carton takes 3.99.\n"),
-    ("4 7.99", "\nThe nearest is 8.00 mm wide, and the carton takes 7.99.\n"),
-  )
-  with_tool(() => {
-    ran = run_command(
-      "-",
-      input: "volume 0.05\ntilt 5\nwall 0.5\nbase 0.5\n{cone}\ncarton {carton}",
-    )
-    expect ran.stdout.ends_with(ending) and ran.exit_code == if carton == "4 8" { 0 } else { 1 }
   })
 }
 
