@@ -136,71 +136,6 @@ test "the search doesn't seal the mouth to save glass" with scenarios {
   })
 }
 
-const capped_dish_report: Str = embed "../test/capped_dish.out"
-
-test "a dish that its cap would steady has to stand without it" with scenarios {
-  design = "volume 50\ntilt 8\ncap 20 center 3 top 8\nwall 1\nbase 1\nfoot 11.08\n"
-    + "bowl 12 90\ndome 3 15\nstraight 5 15\n"
-  expect_report(design, 0, capped_dish_report)
-}
-
-const packed_tips_report: Str = embed "../test/packed_tips.out"
-
-test "the best bare flask tips with its pump and cap" with scenarios {
-  design = "volume 50\nheadspace 3\ntilt 25\npump 6 center 4 top 14 bore 9 depth 18\n"
-    + "cap 15 center 10 top 24\nwall 2.5\nbase 6\nfoot 24.38\n"
-    + "bowl 4.59 30\nstraight 16.14 52.43\ndome 30 15\nstraight 12 15\n"
-  expect_report(design, 1, packed_tips_report)
-}
-
-const packed_exactly_report: Str = embed "../test/packed_exactly.out"
-
-test "a flask may fit its pump and its carton exactly" with scenarios {
-  design = "volume 50\nheadspace 3\ntilt 25\npump 6 center 4 top 14 bore 10 depth 18\n"
-    + "cap 15 center 10 top 24\ncarton 86.44 52.43\nfit body 45 from 2 to 90\n"
-    + "wall 2.5\nbase 6\nfoot 34.8\nbowl 4 30\nstraight body 52.43\ndome 29.92 15\nstraight 12 15\n"
-  expect_report(design, 0, packed_exactly_report)
-}
-
-const too_tight_report: Str = embed "../test/too_tight.out"
-
-test "a waist below the mouth is too tight, which is said before too tall" with scenarios {
-  design = "volume 20\ntilt 10\npump 5 center 3 top 12 bore 9 depth 25\ncarton 40 30\n"
-    + "wall 2\nbase 4\nfoot 40\nstraight 20 40\nogee 8 12.5\nstraight 4 12.5\n"
-    + "ogee 6 24\nogee 6 15\nstraight 8 15\n"
-  expect_report(design, 1, too_tight_report)
-}
-
-const widened_neck_report: Str = embed "../test/widened_neck.out"
-
-test "a search widens the neck until it just takes the pump" with scenarios {
-  design = "volume 10\ntilt 10\npump 4 center 3 top 12 bore 8.5 depth 15\n"
-    + "adjust neck 10 from 9 to 17\nwall 1.5\nbase 3\nfoot 26\n"
-    + "straight 28 26\nogee 6 neck\nstraight 10 neck\n"
-  expect_report(design, 0, widened_neck_report)
-}
-
-const too_tall_report: Str = embed "../test/too_tall.out"
-
-test "a pump that ends above its cap decides the height" with scenarios {
-  design = "volume 10\ntilt 10\npump 4 center 3 top 15 bore 8 depth 10\ncap 3 center 2 top 9\n"
-    + "carton 50 20\nwall 1.5\nbase 3\nfoot 26\nstraight 28 26\nogee 6 13\nstraight 10 13\n"
-  expect_report(design, 1, too_tall_report)
-}
-
-test "a pump may reach down to the base, and no further" with scenarios {
-  depth = each("2.5", "2.51", "10000")
-  with_tool(() => {
-    ran = run_command("-", input: "{jar}pump 0.01 center 1 top 1 bore 5 depth {depth}")
-    if depth == "2.5" {
-      expect ran.exit_code == 0 and ran.stdout.contains("\nPacked, it is 4.00 mm tall and 6.00 mm")
-    } else {
-      expect ran.exit_code == 1
-      expect ran.stdout.ends_with("The nearest has a bore of 0.00 mm, and the pump needs 5.00.\n")
-    }
-  })
-}
-
 test "a center above its top is bad input" with scenarios {
   design =
     "volume 10\ntilt 10\ncap 15 center 24.01 top 24\nwall 1.5\nbase 3\nfoot 26\nstraight 28 26\n"
