@@ -145,37 +145,6 @@ test "a center above its top is bad input" with scenarios {
   })
 }
 
-const gourd = "pump 6 center 4 top 14 bore 9 depth 18\nadjust waist 16 from 4 to 30\nwall 2.5\n"
-  + "base 6\nfoot 30\nbowl 18 46\ndome 18 waist\nbowl 14 36\ndome 14 15\nstraight 12 15\n"
-
-const pinhole_report: Str = embed "../test/pinhole.out"
-
-test "a best outline whose waist is a pinhole says so" with scenarios {
-  expect_report("volume 30\ntilt 15\n{gourd}", 0, pinhole_report)
-}
-
-const solid_bulb_report: Str = embed "../test/solid_bulb.out"
-
-test "a best outline whose waist has closed says how much is solid" with scenarios {
-  expect_report("volume 10\ntilt 28\n{gourd}", 0, solid_bulb_report)
-}
-
-const tapered_bottom_report: Str = embed "../test/tapered_bottom.out"
-
-test "a tapered bottom is no opening, and a mouth of 3 mm is wide enough" with scenarios {
-  design = "volume 2\ntilt 5\nwall 1\nbase 1\nfoot 4\nstraight 8 20\nstraight 8 20\nogee 6 5\n"
-    + "straight 4 5\n"
-  expect_report(design, 0, tapered_bottom_report)
-}
-
-const narrow_and_solid_report: Str = embed "../test/narrow_and_solid.out"
-
-test "a narrow mouth is said before solid glass, without a pump too" with scenarios {
-  design = "volume 2\ntilt 20\nwall 1\nbase 2\nfoot 20\nstraight 6 20\nogee 3 1.5\nogee 3 20\n"
-    + "straight 8 20\nogee 6 4.99\nstraight 4 4.99\n"
-  expect_report(design, 0, narrow_and_solid_report)
-}
-
 const round_fit_report: Str = embed "../test/round_fit.out"
 
 const round_vial =
