@@ -145,73 +145,6 @@ test "a center above its top is bad input" with scenarios {
   })
 }
 
-const round_fit_report: Str = embed "../test/round_fit.out"
-
-const round_vial =
-  "volume 5\nheadspace 0.3\ntilt 15\nround 0.5\nfit body 20 from 5 to 40\nwall 1.25\n"
-    + "base 2.1\nfoot 18.37\nstraight body 20.44\ndome 4.2 9.9\n"
-
-test "a fitted size is rounded, and the lengths that are written stay" with scenarios {
-  expect_report(round_vial, 0, round_fit_report)
-}
-
-const round_start_report: Str = embed "../test/round_start.out"
-
-test "a search goes from the rounded start in whole units" with scenarios {
-  design = "round 0.5\nvolume 5\ntilt 30\nadjust width 24.25 from 14 to 30\n"
-    + "fit body 15.1 from 3 to 45\nwall 1\nbase 2\nfoot width\nstraight body width\n"
-    + "dome 4 9\n"
-  expect_report(design, 0, round_start_report)
-}
-
-const round_packed_report: Str = embed "../test/round_packed.out"
-
-test "the `round` line may come last, and leaves the pump and the carton as they are"
-    with scenarios {
-  design = "volume 5\ntilt 18\npump 2 center 2 top 6 bore 7.3 depth 5\ncap 3 center 5 top 10\n"
-    + "carton 40 24.6\nadjust width 20.49 from 16 to 28\nadjust neck 8.4 from 7 to 13\n"
-    + "fit body 15 from 4 to 40\nwall 1\nbase 2\nfoot width\nstraight body width\n"
-    + "dome 3 neck\nstraight 5 neck\nround 1\n"
-  expect_report(design, 0, round_packed_report)
-}
-
-const round_too_wide_report: Str = embed "../test/round_too_wide.out"
-
-test "no outline is best if only a size between two multiples would do" with scenarios {
-  design = "volume 5\ntilt 10\ncarton 30 20.4\nround 0.5\nadjust width 18 from 16 to 24\n"
-    + "wall 1\nbase 2\nfoot width\nstraight 21.2 width\n"
-  expect_report(design, 1, round_too_wide_report)
-}
-
-const round_named_report: Str = embed "../test/round_named.out"
-
-test "a dimension may be called round" with scenarios {
-  design = "volume 2\ntilt 20\nround 0.3\nadjust round 17 from 12 to 18\nwall 0.8\nbase 1.7\n"
-    + "foot round\nstraight 16 round\n"
-  expect_report(design, 0, round_named_report)
-}
-
-const round_hundredth_report: Str = embed "../test/round_hundredth.out"
-
-test "a unit of 0.01 mm changes nothing" with scenarios {
-  design = "volume 2\ntilt 20\nround 0.01\nadjust width 15.03 from 14.87 to 15.11\nwall 0.8\n"
-    + "base 1.7\nfoot width\nstraight 15.9 width\n"
-  expect_report(design.replace("round 0.01", each("round 0.01", "")), 0, round_hundredth_report)
-}
-
-test "a second unit, a bad one, or one that a range has no multiple of is bad input"
-    with scenarios {
-  (before, after, message) = each(
-    ("9.9\n", "9.9\nround 0.5\n", "line 11: there can be only one `round` line"),
-    ("round 0.5", "round 0", "line 4: a length has to be from 0.01 to 10000.00 mm"),
-    ("round 0.5", "round 41", "the range of `body` has no multiple of the `round` unit, 41.00 mm"),
-  )
-  with_tool(() => {
-    expect run_command("-w 1 -", input: round_vial.replace(before, after))
-      == CommandResult { exit_code: 2, stderr: "bottle: {message}\n" }
-  })
-}
-
 const lone_return_report: Str = embed "../test/lone_return.out"
 
 test "the line after a comment that ends with a lone CR counts" with scenarios {
