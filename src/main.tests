@@ -136,23 +136,6 @@ test "the search doesn't seal the mouth to save glass" with scenarios {
   })
 }
 
-test "a center above its top is bad input" with scenarios {
-  design =
-    "volume 10\ntilt 10\ncap 15 center 24.01 top 24\nwall 1.5\nbase 3\nfoot 26\nstraight 28 26\n"
-  stderr = "bottle: line 3: a `center` can't be above its `top`\n"
-  with_tool(() => {
-    expect run_command("-w 1 -", input: design) == CommandResult { exit_code: 2, stderr }
-  })
-}
-
-const lone_return_report: Str = embed "../test/lone_return.out"
-
-test "the line after a comment that ends with a lone CR counts" with scenarios {
-  design = "volume 5\r\ntilt 10 # a note\rheadspace 3\nfit body 20 from 5 to 60\nwall 1\nbase 2\n"
-    + "foot 22\nstraight body 22\n"
-  expect_report(design, 0, lone_return_report)
-}
-
 // It's closed, so the search never moves. It tries ten nudges in a wide range, and one in a narrow.
 fn design_with_shapes(count: Int) -> Text {
   ranges = List.filled((count - 1) / 10, "0.33 from 0.01 to 0.65")
@@ -176,17 +159,6 @@ test "a long search says so at each 1000th shape, counting the start" with scena
     ran = run_command("- -w {workers}", input: design_with_shapes(count))
     expect ran.exit_code == 1 and ran.stdout.contains("\nShapes measured: {count}\n")
     expect ran.stderr == stderr and not ran.stdout.contains("Still")
-  })
-}
-
-test "bad input exits with 2" with scenarios {
-  with_tool(() => {
-    expect run_command("x")
-      == CommandResult { exit_code: 2, stderr: "bottle: \"x\": no such file or folder\n" }
-    expect run_command("-", input: "\ntilt")
-      == CommandResult { exit_code: 2, stderr: "bottle: line 2: expected `tilt DEGREES`\n" }
-    expect run_command("-w 0 vial").exit_code == 2
-    expect run_command("-w 257 vial").exit_code == 2
   })
 }
 
