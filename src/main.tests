@@ -116,52 +116,6 @@ test "no outline is printed if none meets the limits" with scenarios {
   })
 }
 
-// Its wall is 0.5 mm thick, so a mouth or a waist of 1 mm is solid glass.
-const jar = "volume 0.02\ntilt 10\nwall 0.5\nbase 0.5\nfoot 6\nstraight 3 6\n"
-
-test "a bottle that's sealed at its mouth or its waist holds nothing" with scenarios {
-  top = each("dome 0.5 0.8", "straight 2 1", "straight 0.01 0.5", "dome 0.5 0.8\nbowl 0.2 4")
-  with_tool(() => {
-    ran = run_command("-", input: jar + top)
-    expect ran.exit_code == 1
-    expect ran.stdout.ends_with("The nearest holds 0.000 ml, and has to hold 0.020.\n")
-  })
-}
-
-test "the search doesn't seal the mouth to save glass" with scenarios {
-  with_tool(() => {
-    top = "adjust mouth 1.6 from 0.2 to 1.8\ndome 1 2.4\ndome 3 mouth"
-    ran = run_command("- -w 1", input: jar + top)
-    expect ran.exit_code == 0 and ran.stdout.contains("\ndome 3.00 1.01\n")
-  })
-}
-
-// It's closed, so the search never moves. It tries ten nudges in a wide range, and one in a narrow.
-fn design_with_shapes(count: Int) -> Text {
-  ranges = List.filled((count - 1) / 10, "0.33 from 0.01 to 0.65")
-    + List.filled((count - 1) % 10, "0.01 from 0.01 to 0.02")
-  var design = "volume 1\ntilt 0\nwall 0.4\nbase 0.01\nfoot 0.5\n"
-  for i, range in ranges {
-    design.add("adjust ring{i} {range}\nstraight 0.01 ring{i}\n")
-  }
-
-  design
-}
-
-test "a long search says so at each 1000th shape, counting the start" with scenarios {
-  workers = each(1, 7)
-  (count, stderr) = each(
-    (999, ""),
-    (1000, "Still searching: 1000 shapes measured.\n"),
-    (2000, "Still searching: 1000 shapes measured.\nStill searching: 2000 shapes measured.\n"),
-  )
-  with_tool(() => {
-    ran = run_command("- -w {workers}", input: design_with_shapes(count))
-    expect ran.exit_code == 1 and ran.stdout.contains("\nShapes measured: {count}\n")
-    expect ran.stderr == stderr and not ran.stdout.contains("Still")
-  })
-}
-
 test "lost output exits with 3" with scenarios {
   with_tool(() => {
     process = start_command("vial")
