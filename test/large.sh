@@ -17,7 +17,7 @@ dome 10000 4000
 END
 grep -q '^wall 999.90$' vat
 
-# This is the squat bottle of src/main.tests, 100 times the size, which doesn't change its tilt.
+# This is the squat bottle of src/command/tilt.tests at 100 times the size, which has the same tilt.
 "$PROGRAM" - > squat <<END
 volume 50000000
 tilt 10
