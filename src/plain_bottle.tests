@@ -153,7 +153,7 @@ pub fn PlainBottle.stands(self, volume: F64, degrees: F64) -> Bool {
   @stands_between(level, level, slope) and @stands_between(dry_level, level, slope)
 }
 
-// A ring is at its worst when it's wet just as far as it overhangs the foot. If the bottle would
+// A ring is at its worst when it's wet just as far as it's beyond the foot. If the bottle would
 // stand even with each ring as near to that as these levels allow, it stands at all of them.
 fn PlainBottle.stands_between(self, low: F64, high: F64, slope: F64) -> Bool {
   at_worst = @rings.sum(ring => {

@@ -135,19 +135,19 @@ fn TiltedBottle.moment(self, pool: Pool) -> F64 {
 }
 
 fn TiltedBottle.moment_of(self, solid: Body, pool: Pool) -> F64 {
-  glass_density * @overhang(solid) + perfume_density * @overhang(pool.perfume)
+  glass_density * @leverage(solid) + perfume_density * @leverage(pool.perfume)
 }
 
-// Returns a body's volume times how far beyond the foot a plumb line from its center meets the
-// table.
-fn TiltedBottle.overhang(self, body: Body) -> F64 {
+// Returns a body's volume times its lever arm, which is how far beyond the foot a plumb line from
+// its center meets the table.
+fn TiltedBottle.leverage(self, body: Body) -> F64 {
   body.downhill + @slope * body.upward - @foot_radius * body.volume
 }
 
 // No pool between these two has a greater moment than this.
 //
-// As the level rises, each slice adds to the overhang at a rate of its chord's length times the
-// chord's own overhang, divided by the slope. That rate falls only as the chord's length changes,
+// As the level rises, each slice adds to the leverage at a rate of its chord's length times the
+// chord's lever arm, divided by the slope. That rate falls only as the chord's length changes,
 // or as it moves uphill, which is what wets the slice. A curve whose rate falls by `slowing` in all
 // can't get further above its ends than a quarter of that times its span.
 fn TiltedBottle.moment_ceiling(self, low: Pool, high: Pool) -> F64 {

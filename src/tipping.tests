@@ -21,15 +21,15 @@ fn tube_stands(depth: F64, degrees: F64) -> Bool {
 fn tube_stands_with_wedge(edge: F64, degrees: F64) -> Bool {
   slope = degrees.to_radians().tan()
   (base, side, width) = (2.5 * 100.0 * 10.0, 2.5 * 19.0 * 50.0, (9.0 - edge) / 200.0)
-  var overhang = base * (slope * 5.0 - 10.0) + side * (slope * 35.0 - 10.0)
+  var moment = base * (slope * 5.0 - 10.0) + side * (slope * 35.0 - 10.0)
   for strip in 0..200 {
     shift = edge + (F64(strip) + 0.5) * width
     depth = slope * (shift - edge)
     perfume = 0.85 * 2.0 * (81.0 - shift * shift).sqrt() * width * depth / pi
-    overhang += perfume * (shift + slope * (10.0 + depth / 2.0) - 10.0)
+    moment += perfume * (shift + slope * (10.0 + depth / 2.0) - 10.0)
   }
 
-  overhang < 0.0
+  moment < 0.0
 }
 
 fn tube_stands_with_any_wedge(degrees: F64) -> Bool {
