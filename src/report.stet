@@ -3,10 +3,10 @@ import unicode { Align }
 import ./design { Design }
 import ./drawing
 import ./limits { Limits, Measurement, Verdict }
+import ./materials { glass_weight, perfume_weight }
 import ./outline { Outline }
 import ./search { Center, Search }
 import ./slices { Slices }
-import ./tipping { glass_density, perfume_density }
 import ./units { Length, Millimeters, millimeters }
 
 // A bottle with a narrower opening is hard to fill.
@@ -77,7 +77,7 @@ fn counts(search: Search) -> Text {
 fn best(design: Design, center: Center) -> Text {
   bottle = center.measurement
   tilt = bottle.tilt else panic("a bottle that meets the limits has been tilted")
-  grams = glass_weight(bottle).to_fixed(1)
+  grams = glass_weight(bottle.glass).to_fixed(1)
   outline = design.outline(center.shape, bottle.fitted)
   slices = Slices(outline)
   packing = if design.limits.has_packaging() { packed(design, bottle) } else { "" }
@@ -104,11 +104,9 @@ fn warnings(slices: Slices, base: Length) -> Text {
   lines
 }
 
-fn glass_weight(bottle: Measurement) -> F64 { F64(bottle.glass) / 1000.0 * glass_density }
-
 fn packed(design: Design, bottle: Measurement) -> Text {
   parts = F64((design.limits.pump?.part.weight else 0) + (design.limits.cap?.weight else 0))
-  grams = (glass_weight(bottle) + parts + F64(design.volume) * perfume_density).to_fixed(1)
+  grams = (glass_weight(bottle.glass) + parts + perfume_weight(design.volume)).to_fixed(1)
   "Packed, it is {bottle.tall} mm tall and {bottle.wide} mm wide, and weighs {grams} g.\n"
 }
 

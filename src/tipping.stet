@@ -1,14 +1,11 @@
 // How far a table can be tilted before a bottle's center of mass passes the edge of its foot.
 import math { pi }
 import ./crossing
+import ./materials { glass_density, perfume_density }
 import ./packaging { Part }
 import ./pool { Body, Cavity, Pool }
 import ./slices { Slices }
 import ./units { Degrees }
-
-// These are in grams per milliliter.
-pub const glass_density = 2.5
-pub const perfume_density = 0.85
 
 // Volumes here are in cubes with a side of a hundredth of a millimeter.
 const cubes_per_milliliter = 1e9
