@@ -3,7 +3,7 @@ import system
 import ./design { Design, Dimension, Extent, OpenSection }
 import ./limits { Limits }
 import ./outline { Curve }
-import ./packaging { Carton, Part, Pump }
+import ./packaging { Carton, Packaging, Part, Pump }
 import ./pattern { Range }
 import ./units { Degrees, Grams, Length, Milliliters, Millimeters, max_length, millimeters }
 
@@ -169,9 +169,7 @@ fn Draft.finish(self) -> Design {
     limits: Limits {
       capacity,
       tilt: required(@tilt, "tilt"),
-      pump: @pump,
-      cap: @cap,
-      carton: @carton,
+      packaging: Packaging { pump: @pump, cap: @cap, carton: @carton },
     },
     unit,
     adjustable: @adjustable.map(dimension => round_start(dimension, unit)),

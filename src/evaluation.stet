@@ -1,9 +1,7 @@
 // A worker's job: to measure one trial shape.
 import ./crossing
 import ./design { Design, Dimension }
-import ./limits { Limits, Measurement }
-import ./outline { Outline }
-import ./packaging { Carton }
+import ./limits { Measurement }
 import ./pattern { Range, Shape }
 import ./slices { Slices }
 import ./tipping
@@ -20,7 +18,7 @@ pub fn measure(design: Design, shape: Shape) -> Measurement {
 
   // It's tilted with the design's pump and cap, whenever it meets every other limit.
   claim before tipping.steepest_slope(_, _, inserted, worn) {
-    inserted == design.limits.pump?.part and worn == design.limits.cap
+    inserted == design.limits.packaging.pump?.part and worn == design.limits.packaging.cap
   }
 
   claim (result.tilt is not none) == design.limits.apart_from_tilt_are_met_by(result)
@@ -32,65 +30,43 @@ pub fn measure(design: Design, shape: Shape) -> Measurement {
   }
 
   // The bore is that of the pump's own depth.
-  claim if design.limits.pump is some(inserted) {
+  claim if design.limits.packaging.pump is some(inserted) {
     result.bore is some(found) and Slices.bore(depth: inserted.depth) returned found.units
   }
 
   // No part of a bottle that meets the limits sticks out of its carton.
-  claim if design.limits.are_met_by(result) and design.limits.carton is some(carton) {
-    goes_into(carton, design.outline(shape, result.fitted), design.limits)
-  }
+  claim if design.limits.are_met_by(result) { goes_into_carton(design, shape, result.fitted) }
 
   // And one that goes in is never called too tall or too wide.
-  claim if design.limits.carton is some(carton)
-      and design.limits.verdict(result) is :too_tall | :too_wide {
-    not goes_into(carton, design.outline(shape, result.fitted), design.limits)
+  claim if design.limits.verdict(result) is :too_tall | :too_wide {
+    not goes_into_carton(design, shape, result.fitted)
   }
 
   // It has no overhang just when it goes in.
-  claim if design.limits.carton is some(carton) {
-    (result.overhang == 0) == goes_into(carton, design.outline(shape, result.fitted), design.limits)
-  }
+  claim (result.overhang == 0) == goes_into_carton(design, shape, result.fitted)
 
-  Limits { pump, cap, carton, .. } = design.limits
+  packaging = design.limits.packaging
   (fitted, slices) = fit(design, shape)
   outline = design.outline(shape, fitted)
   glass = CubicMillimeters.units(rounded_down(100.0 * slices.glass() / cubes_per_cubic_millimeter))
   capacity = Milliliters.units(rounded_down(slices.capacity() / cubes_per_cubic_millimeter))
-  bore = pump.map(inserted => Millimeters.units(slices.bore(inserted.depth)))
-  tall = Millimeters.units(outline.height() + max(pump?.part.top else 0, cap?.top else 0))
+  bore = packaging.pump.map(inserted => Millimeters.units(slices.bore(inserted.depth)))
+  tall = packaging.packed_height(outline)
   wide = millimeters(outline.width())
-  overhang = if carton is some(box) { overhang_of(outline, tall, box) } else { 0 }
+  overhang = packaging.overhang(outline)
   var bottle = Measurement { glass, capacity, bore, tall, wide, overhang, tilt: none, fitted }
 
   // Until it has a tilt, a bottle that meets every other limit is said to tip.
   if design.limits.verdict(bottle) is :tips {
     volume = F64(design.volume.units) * cubes_per_cubic_millimeter
-    bottle.tilt = tipping.steepest_slope(slices, volume, pump?.part, cap)
+    bottle.tilt = tipping.steepest_slope(slices, volume, packaging.pump?.part, packaging.cap)
   }
 
   bottle
 }
 
-// Every place that's too wide counts, and not just the widest, so that narrowing any of them helps.
-fn overhang_of(outline: Outline, tall: Millimeters, carton: Carton) -> Millimeters {
-  claim (result == 0)
-    == (tall.units <= carton.height
-      and outline.foot <= carton.width
-      and every section in outline.sections { section.diameter <= carton.width })
-
-  var total = max(tall.units - carton.height, 0) + max(outline.foot - carton.width, 0)
-  for section in outline.sections { total += max(section.diameter - carton.width, 0) }
-  Millimeters.units(total)
-}
-
-spec fn goes_into(carton: Carton, outline: Outline, limits: Limits) -> Bool {
-  room_above = carton.height - outline.sections.sum(section => section.height)
-  room_above >= 0
-    and (if limits.pump is some(pump) { pump.part.top <= room_above })
-    and (if limits.cap is some(cap) { cap.top <= room_above })
-    and outline.foot <= carton.width
-    and every section in outline.sections { section.diameter <= carton.width }
+spec fn goes_into_carton(design: Design, shape: Shape, fitted: Length?) -> Bool {
+  design.limits.packaging.has_room_for(design.outline(shape, fitted))
 }
 
 spec fn is_allowed(fitted: Length?, range: Range, unit: Length) -> Bool {

@@ -2,7 +2,7 @@ import ./design { Extent, OpenSection }
 import ./design_file
 import ./limits { Limits }
 import ./outline { Curve, Outline, Section }
-import ./packaging { Part, Pump }
+import ./packaging { Packaging, Part, Pump }
 import ./plain_bottle { PlainBottle }
 import ./units { Grams, millimeters }
 
@@ -103,9 +103,10 @@ fn expect_as_modeled(outline: Outline, percent_full: Int, pump: Pump? = none, ca
   model = PlainBottle(outline).wearing(pump?.part)
   room = model.capacity().floor().to_int() else panic("a capacity is finite")
   volume = max(room * percent_full / 100, 1)
+  packaging = Packaging { pump, cap }
   design = Design {
     volume: Milliliters.units(volume),
-    limits: Limits { capacity: Milliliters.units(max(room, volume)), tilt: 0, pump, cap },
+    limits: Limits { capacity: Milliliters.units(max(room, volume)), tilt: 0, packaging },
     adjustable: [],
     fitted: none,
     wall: :fixed(outline.wall),

@@ -1,5 +1,5 @@
 // What a bottle has to achieve, and which of two bottles is the better.
-import ./packaging { Carton, Part, Pump }
+import ./packaging { Packaging }
 import ./units { CubicMillimeters, Degrees, Length, Milliliters, Millimeters, millimeters }
 
 pub data Measurement {
@@ -19,17 +19,7 @@ pub data Measurement {
 }
 
 // The least capacity and tilt that will do, and what the bottle is sold with.
-pub data Limits {
-  capacity: Milliliters,
-  tilt: Degrees,
-  pump: Pump? = none,
-  cap: Part? = none,
-  carton: Carton? = none,
-}
-
-pub fn Limits.has_packaging(self) -> Bool {
-  @pump is not none or @cap is not none or @carton is not none
-}
+pub data Limits { capacity: Milliliters, tilt: Degrees, packaging: Packaging = Packaging {} }
 
 // A higher rank is better. A bottle can trade height for width, so those two misses rank alike.
 pub table Verdict | rank: Int {
@@ -46,8 +36,11 @@ pub fn Limits.verdict(self, bottle: Measurement) -> Verdict {
   claim (result is :tips | :meets) == @apart_from_tilt_are_met_by(bottle)
 
   if bottle.capacity < @capacity { return :too_small }
-  if @pump is some(pump) and (bottle.bore else 0) < millimeters(pump.bore) { return :too_tight }
-  if @carton is some(carton) {
+  if @packaging.pump is some(pump) and (bottle.bore else 0) < millimeters(pump.bore) {
+    return :too_tight
+  }
+
+  if @packaging.carton is some(carton) {
     if bottle.tall > millimeters(carton.height) { return :too_tall }
     if bottle.wide > millimeters(carton.width) { return :too_wide }
   }
@@ -97,8 +90,8 @@ pub spec fn Limits.are_met_by(self, bottle: Measurement) -> Bool {
 // It meets every limit but the tilt.
 pub spec fn Limits.apart_from_tilt_are_met_by(self, bottle: Measurement) -> Bool {
   bottle.capacity >= @capacity
-    and (if @pump is some(pump) { bottle.bore is some(bore) and bore.units >= pump.bore })
-    and if @carton is some(carton) {
+    and (if @packaging.pump is some(pump) { bottle.bore is some(bore) and bore.units >= pump.bore })
+    and if @packaging.carton is some(carton) {
       bottle.tall.units <= carton.height and bottle.wide.units <= carton.width
     }
 }

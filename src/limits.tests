@@ -1,9 +1,8 @@
-const limits = Limits {
-  capacity: 50,
-  tilt: 20,
-  pump: Pump { part: Part { weight: 6, center: 400, top: 1400 }, bore: 900, depth: 1800 },
-  carton: Carton { height: 6000, width: 4000 },
-}
+import ./packaging { Carton, Part, Pump }
+
+const pump = Pump { part: Part { weight: 6, center: 400, top: 1400 }, bore: 900, depth: 1800 }
+const carton = Carton { height: 6000, width: 4000 }
+const limits = Limits { capacity: 50, tilt: 20, packaging: Packaging { pump, carton } }
 
 const just_enough = Measurement { glass: 30, capacity: 50, bore: 9, tall: 60, wide: 40, tilt: 20 }
 

@@ -3,7 +3,7 @@ import unicode { Align }
 import ./design { Design }
 import ./drawing
 import ./limits { Limits, Measurement, Verdict }
-import ./materials { glass_weight, perfume_weight }
+import ./materials { glass_weight }
 import ./outline { Outline }
 import ./search { Center, Search }
 import ./slices { Slices }
@@ -32,8 +32,8 @@ fn history(design: Design, search: Search) -> Text {
   for dimension in design.adjustable { heading.push(dimension.name) }
   if design.fitted is some(dimension) { heading.push(dimension.name) }
   heading.push("holds ml")
-  if design.limits.pump is not none { heading.push("bore mm") }
-  if design.limits.carton is not none { heading.append(["tall mm", "wide mm"]) }
+  if design.limits.packaging.pump is not none { heading.push("bore mm") }
+  if design.limits.packaging.carton is not none { heading.append(["tall mm", "wide mm"]) }
   heading.append(["tilt", "glass mm³"])
 
   var rows: List<List<Text>> = [heading]
@@ -49,7 +49,7 @@ fn history_row(design: Design, center: Center) -> List<Text> {
   if bottle.fitted is some(size) { row.push("{millimeters(size)}") }
   row.push("{bottle.capacity}")
   if bottle.bore is some(bore) { row.push("{bore}") }
-  if design.limits.carton is not none { row.append(["{bottle.tall}", "{bottle.wide}"]) }
+  if design.limits.packaging.carton is not none { row.append(["{bottle.tall}", "{bottle.wide}"]) }
   row.push(if bottle.tilt is some(tilt) { "{tilt}" } else { "-" })
   row.push("{bottle.glass}")
   if fault(design.limits.verdict(bottle)) is some(remark) { row.push(remark) }
@@ -80,7 +80,7 @@ fn best(design: Design, center: Center) -> Text {
   grams = glass_weight(bottle.glass).to_fixed(1)
   outline = design.outline(center.shape, bottle.fitted)
   slices = Slices(outline)
-  packing = if design.limits.has_packaging() { packed(design, bottle) } else { "" }
+  packing = if design.limits.packaging.is_empty() { "" } else { packed(design, bottle) }
   """
     Best outline
     {design_lines(outline)}
@@ -105,8 +105,7 @@ fn warnings(slices: Slices, base: Length) -> Text {
 }
 
 fn packed(design: Design, bottle: Measurement) -> Text {
-  parts = F64((design.limits.pump?.part.weight else 0) + (design.limits.cap?.weight else 0))
-  grams = (glass_weight(bottle.glass) + parts + perfume_weight(design.volume)).to_fixed(1)
+  grams = design.limits.packaging.packed_weight(bottle.glass, design.volume).to_fixed(1)
   "Packed, it is {bottle.tall} mm tall and {bottle.wide} mm wide, and weighs {grams} g.\n"
 }
 
@@ -127,11 +126,11 @@ fn design_lines(outline: Outline) -> Text {
 fn nearest_miss(limits: Limits, bottle: Measurement) -> Text {
   shortfall = match limits.verdict(bottle) {
     :too_small => "holds {bottle.capacity} ml, and has to hold {limits.capacity}"
-    :too_tight if bottle.bore is some(bore) and limits.pump is some(pump) =>
+    :too_tight if bottle.bore is some(bore) and limits.packaging.pump is some(pump) =>
       "has a bore of {bore} mm, and the pump needs {millimeters(pump.bore)}"
-    :too_tall if limits.carton is some(carton) =>
+    :too_tall if limits.packaging.carton is some(carton) =>
       "is {bottle.tall} mm tall, and the carton takes {millimeters(carton.height)}"
-    :too_wide if limits.carton is some(carton) =>
+    :too_wide if limits.packaging.carton is some(carton) =>
       "is {bottle.wide} mm wide, and the carton takes {millimeters(carton.width)}"
     :tips if bottle.tilt is some(tilt) =>
       "stands on a slope of {tilt} degrees, and has to stand on {limits.tilt}"
