@@ -5,16 +5,11 @@ import ./limits { Measurement }
 import ./pattern { Range, Shape }
 import ./slices { Slices }
 import ./tipping
-import ./units { CubicMillimeters, Length, Milliliters, Millimeters, millimeters }
-
-// Slices measure volume in cubes with a side of a hundredth of a millimeter.
-const cubes_per_cubic_millimeter = 1e6
+import ./units { Length, millimeters }
 
 pub fn measure(design: Design, shape: Shape) -> Measurement {
   // It's tilted with up to the stated volume inside, and nothing in the headspace.
-  claim before tipping.steepest_slope(_, volume, _, _) {
-    identical(volume, F64(design.volume.units) * 1e6)
-  }
+  claim before tipping.steepest_slope(_, volume, _, _) { volume == design.volume }
 
   // It's tilted with the design's pump and cap, whenever it meets every other limit.
   claim before tipping.steepest_slope(_, _, inserted, worn) {
@@ -31,7 +26,7 @@ pub fn measure(design: Design, shape: Shape) -> Measurement {
 
   // The bore is that of the pump's own depth.
   claim if design.limits.packaging.pump is some(inserted) {
-    result.bore is some(found) and Slices.bore(depth: inserted.depth) returned found.units
+    result.bore is some(found) and Slices.bore(depth: inserted.depth) returned found
   }
 
   // No part of a bottle that meets the limits sticks out of its carton.
@@ -48,9 +43,9 @@ pub fn measure(design: Design, shape: Shape) -> Measurement {
   packaging = design.limits.packaging
   (fitted, slices) = fit(design, shape)
   outline = design.outline(shape, fitted)
-  glass = CubicMillimeters.units(rounded_down(100.0 * slices.glass() / cubes_per_cubic_millimeter))
-  capacity = Milliliters.units(rounded_down(slices.capacity() / cubes_per_cubic_millimeter))
-  bore = packaging.pump.map(inserted => Millimeters.units(slices.bore(inserted.depth)))
+  glass = slices.glass()
+  capacity = slices.capacity()
+  bore = packaging.pump.map(inserted => slices.bore(inserted.depth))
   tall = packaging.packed_height(outline)
   wide = millimeters(outline.width())
   overhang = packaging.overhang(outline)
@@ -58,8 +53,7 @@ pub fn measure(design: Design, shape: Shape) -> Measurement {
 
   // Until it has a tilt, a bottle that meets every other limit is said to tip.
   if design.limits.verdict(bottle) is :tips {
-    volume = F64(design.volume.units) * cubes_per_cubic_millimeter
-    bottle.tilt = tipping.steepest_slope(slices, volume, packaging.pump?.part, packaging.cap)
+    bottle.tilt = tipping.steepest_slope(slices, design.volume, packaging.pump?.part, packaging.cap)
   }
 
   bottle
@@ -96,7 +90,7 @@ fn fit(design: Design, shape: Shape) -> (Length?, Slices) {
     prove range.least <= size <= range.most
 
     slices = Slices(design.outline(shape, size))
-    excess = slices.capacity() / cubes_per_cubic_millimeter - F64(design.limits.capacity.units)
+    excess = slices.room_beyond(design.limits.capacity)
 
     // After a size that holds enough, only smaller ones are tried.
     if excess >= 0.0 or count == most { chosen = (size, slices) }
@@ -104,8 +98,4 @@ fn fit(design: Design, shape: Shape) -> (Length?, Slices) {
   })
 
   chosen else panic("the largest size is tried unless a smaller one holds enough")
-}
-
-fn rounded_down(volume: F64) -> Int {
-  volume.floor().to_int() else panic("a bottle that fits in memory has a volume that fits an Int")
 }

@@ -4,7 +4,7 @@ import ./limits { Limits }
 import ./outline { Curve, Outline, Section }
 import ./packaging { Packaging, Part, Pump }
 import ./plain_bottle { PlainBottle }
-import ./units { Grams, millimeters }
+import ./units { Grams, Milliliters, millimeters }
 
 // A tube for 10 ml and 1 ml of headspace, whose diameter is adjustable. Its glass is 1 mm thick.
 fn tube(height: Extent) -> Design {

@@ -94,12 +94,12 @@ fn best(design: Design, center: Center) -> Text {
 // No limit rules these out, and the outline's own lines don't show them.
 fn warnings(slices: Slices, base: Length) -> Text {
   var lines = ""
-  opening = Millimeters.units(slices.narrowest_opening())
+  opening = slices.narrowest_opening()
   if opening < narrow_opening {
     lines.add("Its narrowest opening is only {opening} mm across.\n")
   }
 
-  solid = Millimeters.units(slices.solid_height())
+  solid = slices.solid_height()
   if solid > millimeters(base) { lines.add("Its lowest {solid} mm are solid glass.\n") }
   lines
 }

@@ -16,19 +16,23 @@ fn ball(radius: F64) -> F64 { 4.0 / 3.0 * pi * radius.powi(3) }
 
 test "a cylinder" {
   slices = bottle(200, 500, 4000, [(:straight, 3000, 4000)])
-  expect is_near(slices.capacity(), pi * 1800.0 * 1800.0 * 2500.0)
-  expect is_near(slices.glass(), pi * (2000.0 * 2000.0 * 3000.0 - 1800.0 * 1800.0 * 2500.0))
+  expect slices.capacity() == 25.446  // pi * 18 * 18 * 25 is 25446.900.
+  expect is_near(slices.room_beyond(25) + 25_000.0, pi * 18.0 * 18.0 * 25.0)
+  expect is_near(F64(slices.glass()), pi * (20.0 * 20.0 * 30.0 - 18.0 * 18.0 * 25.0))
 }
 
 test "solid shapes have their textbook volumes" {
-  cylinder = pi * 1000.0.powi(3)
+  cylinder = pi * 10.0.powi(3)
 
   // By Pappus's theorem, for a quarter circle that's turned around the cylinder.
-  rounded = cylinder + pi * cylinder / 2.0 + ball(1000.0) / 2.0
-  expect is_near(bottle(1, 1000, 2000, [(:bowl, 1000, 4000)]).glass(), rounded)
-  expect is_near(bottle(1, 1000, 4000, [(:dome, 1000, 2000)]).glass(), rounded)
-  expect is_near(bottle(1, 1000, 2000, [(:straight, 1000, 4000)]).glass(), cylinder * 7.0 / 3.0)
-  expect is_near(bottle(1, 9999, 2000, [(:ogee, 1000, 4000)]).glass(), cylinder * 83.0 / 35.0)
+  rounded = cylinder + pi * cylinder / 2.0 + ball(10.0) / 2.0
+  expect is_near(F64(bottle(1, 1000, 2000, [(:bowl, 1000, 4000)]).glass()), rounded)
+  expect is_near(F64(bottle(1, 1000, 4000, [(:dome, 1000, 2000)]).glass()), rounded)
+  expect is_near(
+    F64(bottle(1, 1000, 2000, [(:straight, 1000, 4000)]).glass()),
+    cylinder * 7.0 / 3.0,
+  )
+  expect is_near(F64(bottle(1, 9999, 2000, [(:ogee, 1000, 4000)]).glass()), cylinder * 83.0 / 35.0)
 }
 
 test "a sloping wall is measured square to its surface" {
@@ -50,15 +54,15 @@ test "a flat top is glass all the way in to the mouth" {
 test "room below a closed waist doesn't count" {
   slices = bottle(200, 1, 4000, [(:straight, 1000, 300), (:straight, 1000, 4000)])
   expect slices.inner[..1000].all(radius => radius == 0.0) and slices.inner[1500] > 0.0
-  expect bottle(200, 1, 4000, [(:straight, 1000, 300)]).capacity() == 0.0
+  expect bottle(200, 1, 4000, [(:straight, 1000, 300)]).room_beyond(0) == 0.0
 }
 
 test "the bore is the narrowest place that a depth reaches, and 0 in solid glass" {
   // Its waist is 2 mm narrower than its mouth, and 15 mm below it. Its base is 25 mm below it.
   slices =
     bottle(200, 500, 3000, [(:ogee, 1500, 1000), (:ogee, 1000, 1200), (:straight, 500, 1200)])
-  expect slices.bore(1) == 800 and slices.bore(300) == 800
-  expect slices.bore(1500) == 600 and slices.bore(2500) == 600
+  expect slices.bore(1) == 8 and slices.bore(300) == 8
+  expect slices.bore(1500) == 6 and slices.bore(2500) == 6
   expect slices.bore(each(2501, 3000, 3001, units.max_length)) == 0
 
   sealed = bottle(200, 1, 4000, [(:straight, 1000, 300), (:straight, 1000, 4000)])
@@ -69,7 +73,7 @@ test "the bore is the narrowest place that a depth reaches, and 0 in solid glass
 test "a funnel's bore is rounded down, but not below a whole hundredth that it has exactly" {
   slices = bottle(150, 1, 1000, [(:straight, 500, 1000), (:straight, 1500, 5000)])
   for depth in 1..=1300 {
-    expect slices.bore(depth) == (3 * (5000 - 500) - 8 * depth + 4) / 3
+    expect slices.bore(depth).units == (3 * (5000 - 500) - 8 * depth + 4) / 3
   }
 }
 

@@ -4,11 +4,8 @@ import ./crossing
 import ./materials { glass_density, perfume_density }
 import ./packaging { Part }
 import ./pool { Body, Cavity, Pool }
-import ./slices { Slices }
-import ./units { Degrees }
-
-// Volumes here are in cubes with a side of a hundredth of a millimeter.
-const cubes_per_milliliter = 1e9
+import ./slices { Slices, cubes_in, cubes_per_milliliter }
+import ./units { Degrees, Milliliters }
 
 // Angles here are in hundredths of a degree.
 const right_angle = 9000
@@ -17,11 +14,15 @@ const right_angle = 9000
 // this volume, with its pump in, and with its cap on or off.
 pub fn steepest_slope(
   slices: Slices,
-  volume: F64,
+  volume: Milliliters,
   pump: Part? = none,
   cap: Part? = none,
 ) -> Degrees {
-  claim before TiltedBottle.worst_moment(_, most) { identical(most, volume) }
+  // It's tilted with up to this volume. One of the volume's units is a cubic millimeter, which is
+  // 100 slices each way.
+  claim before TiltedBottle.worst_moment(_, most) {
+    identical(most, F64(volume.units) * (100.0 * 100.0 * 100.0))
+  }
 
   foot_radius = slices.foot_radius
   uncapped = with_part(glass_body(slices), pump, slices.outer.size)
@@ -34,7 +35,7 @@ pub fn steepest_slope(
   cavity = Cavity(slices.inner)
   first_to_tip = crossing.find(1, when_empty, when_empty, angle => {
     slope = (F64(angle) / 100.0).to_radians().tan()
-    TiltedBottle { uncapped, capped, cavity, foot_radius, slope }.worst_moment(volume)
+    TiltedBottle { uncapped, capped, cavity, foot_radius, slope }.worst_moment(cubes_in(volume))
   })
 
   Degrees.units(first_to_tip - 1)

@@ -39,10 +39,11 @@ fn tube_stands_with_any_wedge(degrees: F64) -> Bool {
 test "a tube stands on the slope that's found, and falls a hundredth of a degree beyond it" {
   // The first is steadier than an empty tube, and is worst when it's nearly used up. The others are
   // worst when they're filled.
-  depth = each(8.0, 30.0, 45.0)
-  tilt = F64(steepest_slope(tube(1000, 2000, 6000), pi * 81.0 * depth * 1e6))
+  volume = Milliliters.units(each(2036, 7634, 11_451))
+  depth = 1000.0 * F64(volume) / (pi * 81.0)  // about 8, 30 or 45 mm
+  tilt = F64(steepest_slope(tube(1000, 2000, 6000), volume))
   expect tube_stands(0.0, tilt) and tube_stands(depth, tilt) and tube_stands_with_any_wedge(tilt)
-  if depth == 8.0 {
+  if volume == 2.036 {
     expect not tube_stands_with_any_wedge(tilt + 0.01)
   } else {
     expect not tube_stands(depth, tilt + 0.01)
@@ -55,7 +56,7 @@ test "a bottle that's worst when it's empty stands on the empty bottle's slope" 
   slices = Slices(Outline { wall: 800, base: 100, foot: 2000, sections })
   upward = (100.0 * 60.0 * 30.0 - 4.0 * 59.0 * 30.5) / (100.0 * 60.0 - 4.0 * 59.0)
   expected = (100.0 * (10.0 / upward).atan().to_degrees()).floor().to_int()
-  expect steepest_slope(slices, pi * 4.0 * 20.0 * 1e6).units == expected
+  expect steepest_slope(slices, 0.251).units == expected
 }
 
 // This is that bottle again, with 20 g at 30 mm above its mouth. Masses are in milligrams.
@@ -66,12 +67,12 @@ test "a cap's weight is at its center, measured from the mouth" {
   upward = (outside * 30.0 - inside * 30.5 + 20_000.0 * 90.0) / (outside - inside + 20_000.0)
   expected = (100.0 * (10.0 / upward).atan().to_degrees()).floor().to_int()
   cap = Part { weight: 20, center: 3000, top: 5000 }
-  expect steepest_slope(slices, pi * 4.0 * 20.0 * 1e6, cap: cap).units == expected
+  expect steepest_slope(slices, 0.251, cap: cap).units == expected
 }
 
 test "a needle stands on no slope, and a coin on almost any" {
-  expect steepest_slope(tube(1, 1, 10_000), 0.0) == 0
-  expect steepest_slope(tube(1, units.max_length, 2), 1e9) == 89.99
+  expect steepest_slope(tube(1, 1, 10_000), 0) == 0
+  expect steepest_slope(tube(1, units.max_length, 2), 1) == 89.99
 }
 
 test "no pool between two others has a moment above their ceiling, however jagged the inside is" (
