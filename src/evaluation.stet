@@ -1,24 +1,15 @@
 // A worker's job: to measure one trial shape.
 import ./crossing
 import ./design { Design, Dimension }
-import ./limits { Measurement }
+import ./limits { Limits, Measurement }
+import ./outline { Outline }
+import ./packaging { Packaging }
 import ./pattern { Range, Shape }
 import ./slices { Slices }
 import ./tipping
-import ./units { Length, millimeters }
+import ./units { Degrees, Length, millimeters }
 
 pub fn measure(design: Design, shape: Shape) -> Measurement {
-  // It's tilted with up to the stated volume inside, and nothing in the headspace.
-  claim before tipping.steepest_slope(_, volume, _, _) { volume == design.volume }
-
-  // It's tilted with the design's pump and cap, whenever it meets every other limit.
-  claim before tipping.steepest_slope(_, _, inserted, worn) {
-    inserted == design.limits.packaging.pump?.part and worn == design.limits.packaging.cap
-  }
-
-  claim (result.tilt is not none) == design.limits.apart_from_tilt_are_met_by(result)
-  claim if result.tilt is some(tilt) { tipping.steepest_slope returned tilt }
-
   // A fitted size is a multiple of the unit, within the designer's range.
   claim if design.fitted is some(dimension) {
     is_allowed(result.fitted, dimension.range, design.unit)
@@ -29,42 +20,46 @@ pub fn measure(design: Design, shape: Shape) -> Measurement {
     result.bore is some(found) and Slices.bore(depth: inserted.depth) returned found
   }
 
-  // No part of a bottle that meets the limits sticks out of its carton.
-  claim if design.limits.are_met_by(result) { goes_into_carton(design, shape, result.fitted) }
+  claim judges_carton_truly(design.limits, result, design.outline(shape, result.fitted))
 
-  // And one that goes in is never called too tall or too wide.
-  claim if design.limits.verdict(result) is :too_tall | :too_wide {
-    not goes_into_carton(design, shape, result.fitted)
-  }
+  // It's tilted just when it meets every other limit.
+  claim (result.tilt is not none) == design.limits.apart_from_tilt_are_met_by(result)
+  claim if result.tilt is some(tilt) { measure_tilt(design, _) returned tilt }
 
-  // It has no overhang just when it goes in.
-  claim (result.overhang == 0) == goes_into_carton(design, shape, result.fitted)
-
-  packaging = design.limits.packaging
   (fitted, slices) = fit(design, shape)
-  outline = design.outline(shape, fitted)
-  glass = slices.glass()
-  capacity = slices.capacity()
-  bore = packaging.pump.map(inserted => slices.bore(inserted.depth))
-  tall = packaging.packed_height(outline)
-  wide = millimeters(outline.width())
-  overhang = packaging.overhang(outline)
-  var bottle = Measurement { glass, capacity, bore, tall, wide, overhang, tilt: none, fitted }
+  upright = measure_upright(design, shape, fitted, slices)
+  if design.limits.upright_miss(upright) is not none { return upright }
+  Measurement { ..upright, tilt: measure_tilt(design, slices) }
+}
 
-  // Until it has a tilt, a bottle that meets every other limit is said to tip.
-  if design.limits.verdict(bottle) is :tips {
-    bottle.tilt = tipping.steepest_slope(slices, design.volume, packaging.pump?.part, packaging.cap)
+// Takes every measurement but the tilt.
+fn measure_upright(design: Design, shape: Shape, fitted: Length?, slices: Slices) -> Measurement {
+  (outline, packaging) = (design.outline(shape, fitted), design.limits.packaging)
+  Measurement {
+    glass: slices.glass(),
+    capacity: slices.capacity(),
+    bore: packaging.pump.map(inserted => slices.bore(inserted.depth)),
+    tall: packaging.packed_height(outline),
+    wide: millimeters(outline.width()),
+    overhang: packaging.overhang(outline),
+    tilt: none,
+    fitted,
+  }
+}
+
+fn measure_tilt(design: Design, slices: Slices) -> Degrees {
+  // It's tilted with the design's pump and cap, and with up to the stated volume inside, so with
+  // nothing in the headspace.
+  claim before tipping.steepest_slope(_, volume, inserted, worn) {
+    volume == design.volume
+      and inserted == design.limits.packaging.pump?.part
+      and worn == design.limits.packaging.cap
   }
 
-  bottle
-}
+  claim tipping.steepest_slope returned result
 
-spec fn goes_into_carton(design: Design, shape: Shape, fitted: Length?) -> Bool {
-  design.limits.packaging.has_room_for(design.outline(shape, fitted))
-}
-
-spec fn is_allowed(fitted: Length?, range: Range, unit: Length) -> Bool {
-  fitted is some(size) and size % unit == 0 and range.least <= size <= range.most
+  Packaging { pump, cap, .. } = design.limits.packaging
+  tipping.steepest_slope(slices, design.volume, pump?.part, cap)
 }
 
 // Slices the shape with its fitted dimension at the least multiple of the unit that holds enough,
@@ -98,4 +93,17 @@ fn fit(design: Design, shape: Shape) -> (Length?, Slices) {
   })
 
   chosen else panic("the largest size is tried unless a smaller one holds enough")
+}
+
+spec fn is_allowed(fitted: Length?, range: Range, unit: Length) -> Bool {
+  fitted is some(size) and size % unit == 0 and range.least <= size <= range.most
+}
+
+// A bottle that meets the limits goes into its carton, and one that goes in is never called too
+// tall or too wide. It has no overhang just when it goes in.
+spec fn judges_carton_truly(limits: Limits, bottle: Measurement, outline: Outline) -> Bool {
+  goes_in = limits.packaging.has_room_for(outline)
+  (if limits.are_met_by(bottle) { goes_in })
+    and (if limits.verdict(bottle) is :too_tall | :too_wide { not goes_in })
+    and (bottle.overhang == 0) == goes_in
 }

@@ -35,17 +35,21 @@ pub fn Limits.verdict(self, bottle: Measurement) -> Verdict {
   claim (result is :meets) == @are_met_by(bottle)
   claim (result is :tips | :meets) == @apart_from_tilt_are_met_by(bottle)
 
+  if @upright_miss(bottle) is some(miss) { return miss }
+  if bottle.tilt is some(tilt) and tilt >= @tilt { :meets } else { :tips }
+}
+
+// Returns the first limit that it misses, of those that can be judged without tilting it.
+pub fn Limits.upright_miss(self, bottle: Measurement) -> Verdict? {
   if bottle.capacity < @capacity { return :too_small }
   if @packaging.pump is some(pump) and (bottle.bore else 0) < millimeters(pump.bore) {
     return :too_tight
   }
 
-  if @packaging.carton is some(carton) {
-    if bottle.tall > millimeters(carton.height) { return :too_tall }
-    if bottle.wide > millimeters(carton.width) { return :too_wide }
-  }
-
-  if bottle.tilt is some(tilt) and tilt >= @tilt { :meets } else { :tips }
+  carton = try @packaging.carton
+  if bottle.tall > millimeters(carton.height) { return :too_tall }
+  if bottle.wide > millimeters(carton.width) { return :too_wide }
+  none
 }
 
 // Of two bottles that miss the same limit, the nearer miss is preferred, so that a search can find
