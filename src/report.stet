@@ -5,7 +5,7 @@ import ./drawing
 import ./limits { Limits, Measurement, Verdict }
 import ./materials { glass_weight }
 import ./outline { Outline }
-import ./search { Center, Search }
+import ./search { MeasuredShape, Search }
 import ./slices { Slices }
 import ./units { Length, Millimeters, millimeters }
 
@@ -42,7 +42,7 @@ fn history(design: Design, search: Search) -> Text {
   "History\n" + unicode.format_table(rows, List.filled(heading.size, Align.right))
 }
 
-fn history_row(design: Design, center: Center) -> List<Text> {
+fn history_row(design: Design, center: MeasuredShape) -> List<Text> {
   bottle = center.measurement
   var row: List<Text> = ["{center.trial_number}"]
   for size in center.shape { row.push("{millimeters(size)}") }
@@ -67,14 +67,14 @@ table fault(verdict: Verdict) -> Str? {
 
 fn counts(search: Search) -> Text {
   """
-    Shapes measured: {search.tried.size}
+    Shapes measured: {search.measured_count}
     Results that came after the search had moved on: {search.late_count}
     Queued trials withdrawn: {search.withdrawn_count}
 
     """
 }
 
-fn best(design: Design, center: Center) -> Text {
+fn best(design: Design, center: MeasuredShape) -> Text {
   bottle = center.measurement
   tilt = bottle.tilt else panic("a bottle that meets the limits has been tilted")
   grams = glass_weight(bottle.glass).to_fixed(1)

@@ -9,16 +9,16 @@ import ./units { Length, max_length }
 // A shape to measure, which is a nudge away from what was the center when it was handed out.
 pub data Trial { number: Size, shape: Shape, around: Shape, nudge: Nudge }
 
-// A shape that the search is or was centered on.
-pub data Center { trial_number: Size, shape: Shape, measurement: Measurement }
+// A shape with the result of its trial, whether it won or lost.
+pub data MeasuredShape { trial_number: Size, shape: Shape, measurement: Measurement }
 
 pub type Search {
   pub readonly limits: Limits,
   pub readonly ranges: List<Range>,
   pub readonly unit: Length,
-  pub readonly center: Center,
-  pub readonly abandoned: List<Center> = [],
-  steps: List<Distance>,  // There's one for each direction.
+  pub readonly center: MeasuredShape,
+  pub readonly abandoned: List<MeasuredShape> = [],  // the earlier centers
+  steps: List<Distance>,                             // There's one for each direction.
   queue: List<Nudge>,
   turn: Direction = 0,  // Directions take turns, so that frequent withdrawals starve none of them.
   pub readonly tried: Set<Shape>,  // This includes the shapes that are still being measured.
@@ -26,7 +26,8 @@ pub type Search {
   pub readonly measured_count: Size = 1,
   pub readonly withdrawn_count: Size = 0,
   pub readonly late_count: Size = 0,
-  results: ProofOnly<List<Center>>,  // the start, and then every result in the order that they came
+  // the start, and then every result in the order that they came
+  results: ProofOnly<List<MeasuredShape>>,
 }
   claim is_within(@center.shape, @ranges) and @steps.size == 2 * @ranges.size
   claim is_fresh(@queue, @center.shape, @ranges, @unit, @tried)
@@ -41,6 +42,7 @@ pub type Search {
   }
   claim every measured in @results { not @running.has(measured.shape) }
   claim @measured_count == @results.size
+  claim @tried.size == @measured_count + @running.size
 
   // Every shape that was handed out, and so each one in the history, has only multiples of the
   // unit.
@@ -96,13 +98,13 @@ pub fn Search.new(
   require is_within(start, ranges), is_round(start, unit)
   claim result.tried.has(start) and result.tried.size == 1
   claim result.limits == limits and result.ranges == ranges and result.unit == unit
-  claim result.results == [Center { trial_number: 1, shape: start, measurement }]
+  claim result.results == [MeasuredShape { trial_number: 1, shape: start, measurement }]
 
   steps = List.filled_by(2 * ranges.size, direction => first_step(ranges[direction / 2], unit))
   var tried = Set<Shape>()
   tried.add(start)
   queue = plan(start, ranges, unit, steps, tried)
-  center = Center { trial_number: 1, shape: start, measurement }
+  center = MeasuredShape { trial_number: 1, shape: start, measurement }
   Search {
     limits,
     ranges: copy ranges,
@@ -188,7 +190,8 @@ pub fn Search.record(edit self, trial: Trial, measurement: Measurement) {
 
   claim @tried == old @tried
   claim @results
-    == old @results + [Center { trial_number: trial.number, shape: trial.shape, measurement }]
+    == old @results
+      + [MeasuredShape { trial_number: trial.number, shape: trial.shape, measurement }]
 
   // A better shape is taken at once, and nothing else is.
   claim if @limits.prefers(measurement, old @center.measurement) {
@@ -226,7 +229,7 @@ pub fn Search.record(edit self, trial: Trial, measurement: Measurement) {
   @measured_count += 1
   if is_late { @late_count += 1 }
 
-  measured = Center { trial_number: trial.number, shape: trial.shape, measurement }
+  measured = MeasuredShape { trial_number: trial.number, shape: trial.shape, measurement }
   @results = proof_only(@results + [measured])
 
   if @limits.prefers(measurement, @center.measurement) {
@@ -279,12 +282,12 @@ fn plan(
   nudges
 }
 
-spec fn has_shape(results: [Center], shape: Shape) -> Bool {
+spec fn has_shape(results: [MeasuredShape], shape: Shape) -> Bool {
   any measured in results { measured.shape == shape }
 }
 
 // Returns the first result, and each later one that beats the last one that was kept.
-spec fn moves(limits: Limits, results: [Center]) -> [Center] {
+spec fn moves(limits: Limits, results: [MeasuredShape]) -> [MeasuredShape] {
   claim if results.size > 0 { result.size > 0 and result[0] == results[0] }
   claim every move in result { results.has(move) }
 

@@ -69,7 +69,8 @@ test "a success moves the center at once, and withdraws the queue" {
   var search = new_search()
   trial = hand_out(edit search)
   search.record(trial, sound(29))
-  expect search.center == Center { trial_number: 2, shape: [120, 140], measurement: sound(29) }
+  expect search.center
+    == MeasuredShape { trial_number: 2, shape: [120, 140], measurement: sound(29) }
   expect search.withdrawn_count == 3 and search.steps == [40, 20, 20, 20]
   expect hand_out(edit search).shape == [130, 140]  // A whole step would lead back to the start.
   expect hand_out(edit search).shape == [120, 120]
@@ -96,9 +97,9 @@ test "the history has each shape that won, late or not, with its own number and 
   search.record(trials[3], sound(26))
   search.record(trials[0], sound(24))
   expect search.abandoned + [search.center] == [
-    Center { trial_number: 1, shape: [140, 140], measurement: sound(30) },
-    Center { trial_number: 4, shape: [140, 120], measurement: sound(25) },
-    Center { trial_number: 2, shape: [120, 140], measurement: sound(24) },
+    MeasuredShape { trial_number: 1, shape: [140, 140], measurement: sound(30) },
+    MeasuredShape { trial_number: 4, shape: [140, 120], measurement: sound(25) },
+    MeasuredShape { trial_number: 2, shape: [120, 140], measurement: sound(24) },
   ]
 }
 
@@ -197,6 +198,7 @@ test "in any order of results, it ends on the least glass that met the limits" (
   expect best == acceptable.map(bottle => bottle.glass).min()
   expect search.center.measurement == rough(search.center.shape, seed)
   expect running.is_empty() and search.tried.size == measured.size
+  expect search.measured_count == measured.size
 
   [x, y] = search.center.shape else panic("there are two dimensions")
   for (a, b) in [(x - unit, y), (x + unit, y), (x, y - unit), (x, y + unit)] {
