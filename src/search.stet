@@ -2,7 +2,7 @@
 // their results back in any order. It knows nothing of threads or geometry.
 import ./limits { Limits, Measurement }
 import ./pattern {
-  Direction, Distance, Nudge, Range, Shape, goes_far_enough, is_round, is_within, nudged, room,
+  Direction, Distance, Neighborhood, Nudge, Range, Shape, is_round, is_within, nudged,
 }
 import ./units { Length, max_length }
 
@@ -14,14 +14,12 @@ pub data MeasuredShape { trial_number: Size, shape: Shape, measurement: Measurem
 
 pub type Search {
   pub readonly limits: Limits,
-  pub readonly ranges: List<Range>,
-  pub readonly unit: Length,
   pub readonly center: MeasuredShape,
   pub readonly abandoned: List<MeasuredShape> = [],  // the earlier centers
-  steps: List<Distance>,                             // There's one for each direction.
+  pub readonly nearby: Neighborhood,
+  steps: List<Distance>,  // There's one for each direction.
   queue: List<Nudge>,
   turn: Direction = 0,  // Directions take turns, so that frequent withdrawals starve none of them.
-  pub readonly tried: Set<Shape>,  // This includes the shapes that are still being measured.
   running: Set<Shape> = Set(),
   pub readonly measured_count: Size = 1,
   pub readonly withdrawn_count: Size = 0,
@@ -29,26 +27,25 @@ pub type Search {
   // the start, and then every result in the order that they came
   results: ProofOnly<List<MeasuredShape>>,
 }
-  claim is_within(@center.shape, @ranges) and @steps.size == 2 * @ranges.size
-  claim is_fresh(@queue, @center.shape, @ranges, @unit, @tried)
-  claim every nudge in @queue {
-    goes_far_enough(@center.shape, @ranges, @unit, nudge, @steps[nudge.direction], @tried)
-  }
-  claim if @queue.is_empty() { is_surrounded(@center.shape, @ranges, @unit, @tried) }
+  claim @nearby.center == @center.shape
+  claim is_within(@center.shape, @nearby.ranges) and @steps.size == 2 * @nearby.ranges.size
+  claim @nearby.is_fresh(@queue)
+  claim every nudge in @queue { @nearby.goes_far_enough(nudge, @steps[nudge.direction]) }
+  claim if @queue.is_empty() { @nearby.is_surrounded() }
 
   // Each shape that was handed out is either being measured or has its result, and never both.
   claim every shape: Shape {
-    @tried.has(shape) == (@running.has(shape) or has_shape(@results, shape))
+    @nearby.tried.has(shape) == (@running.has(shape) or has_shape(@results, shape))
   }
   claim every measured in @results { not @running.has(measured.shape) }
   claim @measured_count == @results.size
-  claim @tried.size == @measured_count + @running.size
+  claim @nearby.tried.size == @measured_count + @running.size
 
   // Every shape that was handed out, and so each one in the history, has only multiples of the
   // unit.
-  claim every shape in @tried { is_round(shape, @unit) }
-  claim is_round(@center.shape, @unit)
-  claim every earlier in @abandoned { is_round(earlier.shape, @unit) }
+  claim every shape in @nearby.tried { is_round(shape, @nearby.unit) }
+  claim is_round(@center.shape, @nearby.unit)
+  claim every earlier in @abandoned { is_round(earlier.shape, @nearby.unit) }
 
   // The search never goes back, so a trial around an abandoned shape stays late.
   claim every earlier in @abandoned { earlier.shape != @center.shape }
@@ -81,10 +78,12 @@ pub type Search {
   }
 
   claim every method {
-    @limits == old @limits and @ranges == old @ranges and @unit == old @unit
+    @limits == old @limits
+      and @nearby.ranges == old @nearby.ranges
+      and @nearby.unit == old @nearby.unit
   }
   claim every method {
-    every shape in old @tried { @tried.has(shape) }
+    every shape in old @nearby.tried { @nearby.tried.has(shape) }
   }
 
 // The start counts as the first trial.
@@ -96,25 +95,14 @@ pub fn Search.new(
   measurement: Measurement,
 ) -> Search {
   require is_within(start, ranges), is_round(start, unit)
-  claim result.tried.has(start) and result.tried.size == 1
-  claim result.limits == limits and result.ranges == ranges and result.unit == unit
+  claim result.nearby.tried.has(start) and result.nearby.tried.size == 1
+  claim result.limits == limits and result.nearby.ranges == ranges and result.nearby.unit == unit
   claim result.results == [MeasuredShape { trial_number: 1, shape: start, measurement }]
 
   steps = List.filled_by(2 * ranges.size, direction => first_step(ranges[direction / 2], unit))
-  var tried = Set<Shape>()
-  tried.add(start)
-  queue = plan(start, ranges, unit, steps, tried)
+  nearby = Neighborhood { center: start, ranges: copy ranges, unit, tried: Set.of([start]) }
   center = MeasuredShape { trial_number: 1, shape: start, measurement }
-  Search {
-    limits,
-    ranges: copy ranges,
-    unit,
-    results: proof_only([center]),
-    center,
-    steps,
-    queue,
-    tried,
-  }
+  Search { limits, queue: nearby.plan(steps), nearby, results: proof_only([center]), center, steps }
 }
 
 // The center is the best shape, once it meets the limits.
@@ -126,9 +114,7 @@ pub fn Search.has_best(self) -> Bool {
 
 pub fn Search.is_finished(self) -> Bool {
   // It doesn't finish while there's a nudge to try, or a result to come.
-  claim if result {
-    is_surrounded(@center.shape, @ranges, @unit, @tried) and not @awaits_a_result()
-  }
+  claim if result { @nearby.is_surrounded() and not @awaits_a_result() }
 
   // It does finish once neither is left.
   claim if not result { not @queue.is_empty() or @awaits_a_result() }
@@ -137,7 +123,7 @@ pub fn Search.is_finished(self) -> Bool {
 }
 
 pub spec fn Search.awaits_a_result(self) -> Bool {
-  any shape in @tried { not has_shape(@results, shape) }
+  any shape in @nearby.tried { not has_shape(@results, shape) }
 }
 
 // Returns none if every nudge of the center has been handed out. A running trial may yet move the
@@ -145,50 +131,47 @@ pub spec fn Search.awaits_a_result(self) -> Bool {
 pub fn Search.next_trial(edit self) -> Trial? {
   // No shape is handed out twice.
   claim if result is some(trial) {
-    not (old @tried).has(trial.shape) and @tried.has(trial.shape)
+    not (old @nearby.tried).has(trial.shape) and @nearby.tried.has(trial.shape)
   }
 
   // No trial is outdated when it starts, or leaves the designer's ranges.
   claim if result is some(trial) {
     trial.around == @center.shape
-      and trial.shape == nudged(@center.shape, @unit, trial.nudge.direction, trial.nudge.distance)
-      and is_within(trial.shape, @ranges)
+      and trial.shape
+        == nudged(@center.shape, @nearby.unit, trial.nudge.direction, trial.nudge.distance)
+      and is_within(trial.shape, @nearby.ranges)
   }
 
   // Workers get the steps that are stored, and not shorter ones.
   claim if result is some(trial) {
-    goes_far_enough(
-      @center.shape,
-      @ranges,
-      @unit,
-      trial.nudge,
-      @steps[trial.nudge.direction],
-      old @tried,
-    )
+    (old @nearby).goes_far_enough(trial.nudge, @steps[trial.nudge.direction])
   }
 
-  claim if result is none { is_surrounded(@center.shape, @ranges, @unit, @tried) }
-  claim @tried.size == old @tried.size + Int(result is not none)
+  claim if result is none { @nearby.is_surrounded() }
+  claim @nearby.tried.size == old @nearby.tried.size + Int(result is not none)
   claim @center == old @center and @steps == old @steps and @results == old @results
 
   if @queue.is_empty() { return none }
   nudge = @queue.remove(@queue.find_where(queued => queued.direction >= @turn) else 0)
-  shape = nudged(@center.shape, @unit, nudge.direction, nudge.distance)
-  @tried.add(shape)
+  shape = nudged(@center.shape, @nearby.unit, nudge.direction, nudge.distance)
+  @nearby.tried.add(shape)
   @turn = nudge.direction + 1
   @running.add(shape)
+  prove every queued in @queue { @nearby.goes_far_enough(queued, @steps[queued.direction]) } by {
+    pattern.still_goes_far_enough(old @nearby, @nearby, queued, @steps[queued.direction])
+  }
 
   // Shorter steps are queued before the longer ones have failed, so that nobody waits for those.
-  if @queue.is_empty() { @queue = plan(@center.shape, @ranges, @unit, @steps, @tried) }
+  if @queue.is_empty() { @queue = @nearby.plan(@steps) }
 
-  Trial { number: @tried.size, shape, around: @center.shape, nudge }
+  Trial { number: @nearby.tried.size, shape, around: @center.shape, nudge }
 }
 
 // Call this once for each trial that was handed out.
 pub fn Search.record(edit self, trial: Trial, measurement: Measurement) {
-  require @running.has(trial.shape), is_within(trial.shape, @ranges)
+  require @running.has(trial.shape), is_within(trial.shape, @nearby.ranges)
 
-  claim @tried == old @tried
+  claim @nearby.tried == old @nearby.tried
   claim @results
     == old @results
       + [MeasuredShape { trial_number: trial.number, shape: trial.shape, measurement }]
@@ -234,9 +217,10 @@ pub fn Search.record(edit self, trial: Trial, measurement: Measurement) {
 
   if @limits.prefers(measurement, @center.measurement) {
     @abandoned.push(replace(edit @center, measured))
+    @nearby.center = trial.shape
     grow_steps(edit @steps, trial.nudge)
     @withdrawn_count += @queue.size
-    @queue = plan(@center.shape, @ranges, @unit, @steps, @tried)
+    @queue = @nearby.plan(@steps)
   } else if not is_late {
     edit step = @steps[trial.nudge.direction]
     step = min(step, max(trial.nudge.distance / 2, 1))
@@ -256,32 +240,6 @@ fn grow_steps(edit steps: [Distance], winner: Nudge) {
   steps[winner.direction] = max(steps[winner.direction], min(2 * winner.distance, max_length))
 }
 
-// Returns a nudge for each direction that still leads to a new shape.
-fn plan(
-  center: Shape,
-  ranges: [Range],
-  unit: Length,
-  steps: [Distance],
-  tried: Set<Shape>,
-) -> List<Nudge> {
-  require is_within(center, ranges), steps.size == 2 * ranges.size
-  claim is_fresh(result, center, ranges, unit, tried)
-  claim every nudge in result {
-    goes_far_enough(center, ranges, unit, nudge, steps[nudge.direction], tried)
-  }
-
-  claim if result.is_empty() { is_surrounded(center, ranges, unit, tried) }
-
-  var nudges = List<Nudge>()
-  for direction, step in steps {
-    if pattern.untried_distance(center, ranges, unit, direction, step, tried) is some(distance) {
-      nudges.push(Nudge { direction, distance })
-    }
-  }
-
-  nudges
-}
-
 spec fn has_shape(results: [MeasuredShape], shape: Shape) -> Bool {
   any measured in results { measured.shape == shape }
 }
@@ -295,29 +253,4 @@ spec fn moves(limits: Limits, results: [MeasuredShape]) -> [MeasuredShape] {
   (earlier, latest) = (moves(limits, results[..results.size - 1]), results[results.size - 1])
   holder = earlier[earlier.size - 1]
   if limits.prefers(latest.measurement, holder.measurement) { earlier + [latest] } else { earlier }
-}
-
-// Each nudge leads to a new shape within the ranges, and no two go the same way.
-spec fn is_fresh(
-  queue: [Nudge],
-  center: Shape,
-  ranges: [Range],
-  unit: Length,
-  tried: Set<Shape>,
-) -> Bool {
-  (every nudge in queue {
-    nudge.direction < 2 * ranges.size
-      and nudge.distance <= room(center, ranges, unit, nudge.direction)
-      and not tried.has(nudged(center, unit, nudge.direction, nudge.distance))
-  })
-    and every j in 0..queue.size {
-      every i in 0..j { queue[i].direction < queue[j].direction }
-    }
-}
-
-// Every shape that's one unit from the center has been tried.
-pub spec fn is_surrounded(center: Shape, ranges: [Range], unit: Length, tried: Set<Shape>) -> Bool {
-  every direction in 0..2 * ranges.size {
-    if room(center, ranges, unit, direction) > 0 { tried.has(nudged(center, unit, direction, 1)) }
-  }
 }

@@ -197,7 +197,7 @@ test "in any order of results, it ends on the least glass that met the limits" (
   best: CubicMillimeters? = if search.has_best() { search.center.measurement.glass } else { none }
   expect best == acceptable.map(bottle => bottle.glass).min()
   expect search.center.measurement == rough(search.center.shape, seed)
-  expect running.is_empty() and search.tried.size == measured.size
+  expect running.is_empty() and search.nearby.tried.size == measured.size
   expect search.measured_count == measured.size
 
   [x, y] = search.center.shape else panic("there are two dimensions")

@@ -7,7 +7,7 @@ import tasks
 import ./limits { Measurement }
 import ./pattern { Shape, nudged }
 import ./progress { LineCount, Progress, Turns }
-import ./search { Search, Trial, is_surrounded }
+import ./search { Search, Trial }
 
 // The runtime starts no more threads than this.
 pub const max_workers = 256
@@ -27,8 +27,7 @@ fn SharedSearch.next_job(edit self) -> Job? {
   // A worker stops only when the search has finished, and waits only if there's no nudge left.
   claim (result is some(:stop)) == (old @search).is_finished()
   claim if result is none {
-    @search.tried.size == old @search.tried.size
-      and is_surrounded(@search.center.shape, @search.ranges, @search.unit, @search.tried)
+    @search.nearby.tried.size == old @search.nearby.tried.size and @search.nearby.is_surrounded()
   }
 
   // It never waits unless there's a result to come.
@@ -36,11 +35,11 @@ fn SharedSearch.next_job(edit self) -> Job? {
 
   // What it's given is a new shape, and says truly which nudge of which center that is.
   claim if result is some(:measure(trial)) {
-    not (old @search.tried).has(trial.shape)
-      and @search.tried.has(trial.shape)
+    not (old @search.nearby.tried).has(trial.shape)
+      and @search.nearby.tried.has(trial.shape)
       and trial.around == @search.center.shape
       and trial.shape
-        == nudged(trial.around, @search.unit, trial.nudge.direction, trial.nudge.distance)
+        == nudged(trial.around, @search.nearby.unit, trial.nudge.direction, trial.nudge.distance)
   }
 
   if @search.is_finished() { :stop } else { :measure(try @search.next_trial()) }

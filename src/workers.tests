@@ -35,7 +35,7 @@ test "racing workers find the lowest point, and measure no shape twice" with Mea
   }))
 
   expect search.is_finished() and search.center.shape == [13, 26]
-  expect Measured.count() + 1 == search.tried.size
+  expect Measured.count() + 1 == search.nearby.tried.size
 }
 
 test "the others finish the search while one worker is stuck on the first trial" {
@@ -59,7 +59,7 @@ test "there's work for more workers than there are directions" {
   })
 
   // Four directions each fail at 16, 8, 4, 2 and 1, which is two trials for each worker.
-  expect search.tried.size == 21 and Clock.monotonic() - began == 2s
+  expect search.nearby.tried.size == 21 and Clock.monotonic() - began == 2s
 }
 
 test "workers that ran out of trials all start again when the center moves" {
@@ -116,7 +116,7 @@ test "a run is one in which no worker waits while there's a trial for it" {
   })
 
   expect Clock.monotonic() - began == ideal_time
-  expect search.tried.keys() == ideal.tried.keys()
+  expect search.nearby.tried.keys() == ideal.nearby.tried.keys()
   expect search.abandoned == ideal.abandoned and search.center == ideal.center
 }
 
