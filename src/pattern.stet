@@ -52,7 +52,7 @@ pub data Neighborhood {
 
 // Returns a nudge for each direction that still leads to a new shape.
 pub fn Neighborhood.plan(self, steps: [Distance]) -> List<Nudge> {
-  require is_within(@center, @ranges), steps.size == 2 * @ranges.size
+  proved require is_within(@center, @ranges), steps.size == 2 * @ranges.size
   claim @is_fresh(result)
   claim every nudge in result { @goes_far_enough(nudge, steps[nudge.direction]) }
   claim if result.is_empty() { @is_surrounded() }
@@ -70,7 +70,7 @@ pub fn Neighborhood.plan(self, steps: [Distance]) -> List<Nudge> {
 // Returns a distance that leads to a shape that hasn't been tried. That's the step, or as much of
 // it as there's room for, halved as often as it has to be.
 fn Neighborhood.untried_distance(self, direction: Direction, step: Distance) -> Distance? {
-  require is_within(@center, @ranges), direction < 2 * @center.size
+  proved require is_within(@center, @ranges), direction < 2 * @center.size
 
   claim if result is some(distance) {
     distance <= step

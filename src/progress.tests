@@ -3,13 +3,11 @@ import server/scenarios { CommandResult, run_command }
 
 // The worker with the greatest count gets there first.
 fn show_backward() -> u8 {
-  with Turns = LineCount() {
-    cores.each(3, worker => {
-      _ = tasks.sleep(1s * worker)
-      var progress = Progress()
-      progress.show(3000 - 1000 * worker)
-    })
-  }
+  cores.each(3, worker => {
+    _ = tasks.sleep(1s * worker)
+    var progress = Progress()
+    progress.show(3000 - 1000 * worker)
+  })
 
   0
 }

@@ -6,7 +6,7 @@ import cores
 import tasks
 import ./limits { Measurement }
 import ./pattern { Shape, nudged }
-import ./progress { LineCount, Progress, Turns }
+import ./progress { Progress }
 import ./search { Search, Trial }
 
 // The runtime starts no more threads than this.
@@ -72,15 +72,18 @@ pub fn run(
   count: WorkerCount,
   measure: concurrent fn(Shape) -> Measurement,
 ) -> Search {
-  with Coordinator = SharedSearch { search }, Turns = LineCount() {
-    cores.each(count, _ => {
-      var progress = Progress()
-      while result_recorded.wait_for_item(() => Coordinator.next_job()) is :ok(:measure(trial)) {
-        progress.show(carry_out(trial, measure))
-      }
-    })
-
+  with Coordinator = SharedSearch { search } {
+    cores.each(count, _ => work(measure))
     Coordinator.finished_search()
+  }
+}
+
+// One worker's whole job, which is to carry out trials until it's told to stop.
+fn work(measure: fn(Shape) -> Measurement) {
+  var progress = Progress()
+  while result_recorded.wait_for_item(() => Coordinator.next_job()) is :ok(:measure(trial)) {
+    measured_count = carry_out(trial, measure)
+    progress.show(measured_count)
   }
 }
 
