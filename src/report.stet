@@ -1,8 +1,8 @@
 // What's printed when a search has finished.
-import unicode { Align }
 import ./design { Design }
 import ./drawing
-import ./limits { Limits, Measurement, Verdict }
+import ./history
+import ./limits { Limits, Measurement }
 import ./materials { glass_weight }
 import ./outline { Outline }
 import ./search { MeasuredShape, Search }
@@ -24,45 +24,7 @@ pub fn text(design: Design, search: Search) -> Text {
     nearest_miss(design.limits, search.center.measurement)
   }
 
-  [history(design, search), counts(search), ending].join("\n")
-}
-
-fn history(design: Design, search: Search) -> Text {
-  var heading: List<Text> = ["trial"]
-  for dimension in design.adjustable { heading.push(dimension.name) }
-  if design.fitted is some(dimension) { heading.push(dimension.name) }
-  heading.push("holds ml")
-  if design.limits.packaging.pump is not none { heading.push("bore mm") }
-  if design.limits.packaging.carton is not none { heading.append(["tall mm", "wide mm"]) }
-  heading.append(["tilt", "glass mm³"])
-
-  var rows: List<List<Text>> = [heading]
-  for center in search.abandoned { rows.push(history_row(design, center)) }
-  rows.push(history_row(design, search.center))
-  "History\n" + unicode.format_table(rows, List.filled(heading.size, Align.right))
-}
-
-fn history_row(design: Design, center: MeasuredShape) -> List<Text> {
-  bottle = center.measurement
-  var row: List<Text> = ["{center.trial_number}"]
-  for size in center.shape { row.push("{millimeters(size)}") }
-  if bottle.fitted is some(size) { row.push("{millimeters(size)}") }
-  row.push("{bottle.capacity}")
-  if bottle.bore is some(bore) { row.push("{bore}") }
-  if design.limits.packaging.carton is not none { row.append(["{bottle.tall}", "{bottle.wide}"]) }
-  row.push(if bottle.tilt is some(tilt) { "{tilt}" } else { "-" })
-  row.push("{bottle.glass}")
-  if fault(design.limits.verdict(bottle)) is some(remark) { row.push(remark) }
-  row
-}
-
-table fault(verdict: Verdict) -> Str? {
-  :too_small => "too small"
-  :too_tight => "too tight"
-  :too_tall  => "too tall"
-  :too_wide  => "too wide"
-  :tips      => "tips"
-  :meets     => none
+  [history.text(design, search), counts(search), ending].join("\n")
 }
 
 fn counts(search: Search) -> Text {
