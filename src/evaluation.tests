@@ -7,7 +7,7 @@ import ./plain_bottle { PlainBottle }
 import ./units { Grams, Milliliters, millimeters }
 
 // A tube for 10 ml and 1 ml of headspace, whose diameter is adjustable. Its glass is 1 mm thick.
-fn tube(height: Extent) -> Design {
+fn tube_design(height: Extent) -> Design {
   range = Range { least: 500, most: 5000 }
   Design {
     volume: 10,
@@ -22,26 +22,26 @@ fn tube(height: Extent) -> Design {
 }
 
 test "volumes are rounded down, and only a bottle that holds enough is tilted" {
-  short = measure(tube(:fixed(3601)), [2200])  // pi * 10 * 10 * 35.01 is 10998.7.
+  short = measure(tube_design(:fixed(3601)), [2200])  // pi * 10 * 10 * 35.01 is 10998.7.
   expect short
     == Measurement { glass: 2689.86, capacity: 10.998, tall: 36.01, wide: 22, tilt: none }
-  expect measure(tube(:fixed(3602)), [2200]).tilt is not none
+  expect measure(tube_design(:fixed(3602)), [2200]).tilt is not none
 }
 
 type Width = Int where 2000 <= it <= 5000
 
 test "a fitted dimension is the least that holds enough" (width: Width) {
-  bottle = measure(tube(:fitted), [width])
+  bottle = measure(tube_design(:fitted), [width])
   height = bottle.fitted else panic("it's fitted")
-  expect bottle.capacity >= 11 and measure(tube(:fixed(height - 1)), [width]).capacity < 11
-  expect bottle == Measurement { ..measure(tube(:fixed(height)), [width]), fitted: height }
+  expect bottle.capacity >= 11 and measure(tube_design(:fixed(height - 1)), [width]).capacity < 11
+  expect bottle == Measurement { ..measure(tube_design(:fixed(height)), [width]), fitted: height }
 }
 
 test "a fitted dimension stays in its range" {
-  narrow = measure(tube(:fitted), [500])
+  narrow = measure(tube_design(:fitted), [500])
   expect narrow.fitted == 5000 and narrow.capacity == 0.346
 
-  wide = measure(tube(:fitted), [9000])
+  wide = measure(tube_design(:fitted), [9000])
   expect wide.fitted == 500 and wide.capacity == 24.328
 }
 
@@ -55,9 +55,9 @@ test "a fitted dimension is the least multiple that holds enough, or else the la
   start = 1000.round_up(unit)
   range = Range { least: start - Int(spans.0), most: start + 11 * Int(spans.1) }
   design = Design {
-    ..tube(:fitted),
+    ..tube_design(:fitted),
     unit,
-    adjustable: [try tube(:fitted).adjustable[0].rounded(unit)],
+    adjustable: [try tube_design(:fitted).adjustable[0].rounded(unit)],
     fitted: Dimension { name: "height", start, range },
   }
 
@@ -65,8 +65,9 @@ test "a fitted dimension is the least multiple that holds enough, or else the la
   height = bottle.fitted else panic("it's fitted")
   expect height % unit == 0 and range.least <= height <= range.most
   expect bottle.capacity >= 11 or height + unit > range.most
-  expect height - unit < range.least or measure(tube(:fixed(height - unit)), [width]).capacity < 11
-  expect bottle == Measurement { ..measure(tube(:fixed(height)), [width]), fitted: height }
+  expect height - unit < range.least
+    or measure(tube_design(:fixed(height - unit)), [width]).capacity < 11
+  expect bottle == Measurement { ..measure(tube_design(:fixed(height)), [width]), fitted: height }
 }
 
 fn measure_jar(top: Str) -> Measurement {

@@ -1,39 +1,30 @@
 import ./design_file
 import ./evaluation { measure }
-import ./limits { Measurement }
 import ./outline { Curve }
 import ./plain_bottle { PlainBottle }
-import ./search { Trial }
+import ./search { hand_out, sound }
 import ./units { CubicMillimeters }
 
-const tube = """
-  volume 1
-  tilt 20
-  adjust height 900 from 0.01 to 1000
-  adjust width 5 from 0.01 to 10
-  wall 0.1
-  base 0.2
-  foot width
-  straight height width
-  """
-
-fn sound(glass: Int) -> Measurement {
-  Measurement { glass: CubicMillimeters(glass), capacity: 1, tall: 900, wide: 5, tilt: 20 }
-}
-
-fn hand_out(edit search: Search) -> Trial { search.next_trial() else panic("there's a trial") }
-
 test "a long history is printed whole and in order, with its late winners" {
-  design = design_file.parse(tube)
+  design = design_file.parse("""
+    volume 50
+    tilt 20
+    adjust height 900 from 0.01 to 1000
+    adjust width 5 from 0.01 to 10
+    wall 0.1
+    base 0.2
+    foot width
+    straight height width
+    """)
   var search = Search(design.limits, design.ranges(), design.unit, design.start(), sound(1000))
-  var expected: List<Text> = ["1 900.00 5.00 1.000 20.00 1000.00"], glass = 1000
+  var expected: List<Text> = ["1 900.00 5.00 50.000 20.00 1000.00"], glass = 1000
   for _ in 0..60 {
     trials = List.filled_by(3, _ => hand_out(edit search))
     for winner in reverse trials[1..] {
       glass -= 1
-      search.record(winner, sound(glass))
+      search.record(winner, sound(CubicMillimeters(glass)))
       sizes = winner.shape.map(size => "{size / 100}.{(size % 100).zero_pad(2)}").join(" ")
-      expected.push("{winner.number} {sizes} 1.000 20.00 {glass}.00")
+      expected.push("{winner.number} {sizes} 50.000 20.00 {glass}.00")
     }
 
     search.record(trials[0], sound(1000))
@@ -50,7 +41,7 @@ type Thickness = Int where 1 <= it <= 40
 type Height = Int where 1 <= it <= 100
 
 // Inside, these are closed, just open, just under or at 3 mm, or wider.
-fn diameter_around(wall: Thickness, width: u8) -> Text {
+fn diameter_near_a_warning(wall: Thickness, width: u8) -> Text {
   insides = [500, 1, 400, 0, 299, 700, 300, -1, 150, 301]
   "{millimeters(2 * wall + insides[Int(width) % insides.size])}"
 }
@@ -64,9 +55,9 @@ test "any best outline ends with just the warnings that the plain model calls fo
 ) {
   var lines = "volume 0.001\ntilt 0\nwall {millimeters(wall)}\nbase {millimeters(base)}\n"
   if has_pump { lines.add("pump 1 center 1 top 1 bore 0.01 depth 0.01\n") }
-  lines.add("foot {diameter_around(wall, foot)}\n")
+  lines.add("foot {diameter_near_a_warning(wall, foot)}\n")
   for (curve, height, width) in parts {
-    lines.add("{curve.name} {millimeters(height)} {diameter_around(wall, width)}\n")
+    lines.add("{curve.name} {millimeters(height)} {diameter_near_a_warning(wall, width)}\n")
   }
 
   design = design_file.parse(lines)

@@ -9,13 +9,13 @@ type Unit = Int where 1 <= it <= 40
 const wanted = Limits { capacity: 50, tilt: 20 }
 const two_ranges = [Range { least: 100, most: 180 }, Range { least: 100, most: 180 }]
 
-fn sound(glass: CubicMillimeters) -> Measurement {
+pub fn sound(glass: CubicMillimeters) -> Measurement {
   Measurement { glass, capacity: 50, tall: 60, wide: 40, tilt: 20 }
 }
 
 fn new_search() -> Search { Search(wanted, two_ranges, 1, [140, 140], sound(30)) }
 
-fn hand_out(edit search: Search) -> Trial { search.next_trial() else panic("there's a trial") }
+pub fn hand_out(edit search: Search) -> Trial { search.next_trial() else panic("there's a trial") }
 
 test "each direction is tried at a quarter of its range, and then at half of that" {
   var search = new_search()

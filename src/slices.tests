@@ -10,12 +10,16 @@ fn bottle(wall: Length, base: Length, foot: Length, sections: [(Curve, Length, L
   })
 }
 
+pub fn tube(wall: Length, base: Length, diameter: Length, height: Length) -> Slices {
+  bottle(wall, base, diameter, [(:straight, height, diameter)])
+}
+
 fn is_near(found: F64, exact: F64) -> Bool { (found - exact).abs() <= 1e-5 * exact }
 
 fn ball(radius: F64) -> F64 { 4.0 / 3.0 * pi * radius.powi(3) }
 
 test "a cylinder" {
-  slices = bottle(200, 500, 4000, [(:straight, 3000, 4000)])
+  slices = tube(wall: 200, base: 500, diameter: 4000, height: 3000)
   expect slices.capacity() == 25.446  // pi * 18 * 18 * 25 is 25446.900.
   expect is_near(slices.room_beyond(25) + 25_000.0, pi * 18.0 * 18.0 * 25.0)
   expect is_near(F64(slices.glass()), pi * (20.0 * 20.0 * 30.0 - 18.0 * 18.0 * 25.0))
@@ -128,7 +132,7 @@ fn drawn_outside(foot: Length, sections: [(Curve, Length, Length)]) -> List<(F64
 }
 
 // Some of these are too narrow for two walls, and one is exactly as wide.
-fn diameter_around(wall: Small, width: u8) -> Length {
+fn diameter_near_closing(wall: Small, width: u8) -> Length {
   max(2 * wall + (4 + 7 * Int(width)) % 23 * 10 - 20, 1)
 }
 
@@ -138,9 +142,9 @@ test "the wall has its thickness all along the drawn outline, and shuts off all 
   parts: [(Curve, Small, u8); 3],
 ) {
   sections: List<(Curve, Length, Length)> =
-    parts.map(((curve, height, width)) => (curve, height, diameter_around(wall, width)))
-  inner = bottle(wall, 1, diameter_around(wall, foot), sections).inner
-  outside = drawn_outside(diameter_around(wall, foot), sections)
+    parts.map(((curve, height, width)) => (curve, height, diameter_near_closing(wall, width)))
+  inner = bottle(wall, 1, diameter_near_closing(wall, foot), sections).inner
+  outside = drawn_outside(diameter_near_closing(wall, foot), sections)
 
   for slice, radius in inner {
     if radius == 0.0 { continue }

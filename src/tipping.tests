@@ -1,10 +1,4 @@
-import ./outline { Outline, Section }
-import ./units { Length }
-
-fn tube(base: Length, diameter: Length, height: Length) -> Slices {
-  sections: List<Section> = [Section { curve: :straight, height, diameter }]
-  Slices(Outline { wall: 100, base, foot: diameter, sections })
-}
+import ./slices { tube }
 
 // The textbook answer for a tube 20 mm across and 60 mm tall with a base of 10 mm, while the
 // perfume's surface touches neither end. Lengths are in millimeters, and pi is left out of masses.
@@ -41,7 +35,8 @@ test "a tube stands on the slope that's found, and falls a hundredth of a degree
   // worst when they're filled.
   volume = Milliliters.units(each(2036, 7634, 11_451))
   depth = 1000.0 * F64(volume) / (pi * 81.0)  // about 8, 30 or 45 mm
-  tilt = F64(steepest_slope(tube(1000, 2000, 6000), volume))
+  slices = tube(wall: 100, base: 1000, diameter: 2000, height: 6000)
+  tilt = F64(steepest_slope(slices, volume))
   expect tube_stands(0.0, tilt) and tube_stands(depth, tilt) and tube_stands_with_any_wedge(tilt)
   if volume == 2.036 {
     expect not tube_stands_with_any_wedge(tilt + 0.01)
@@ -52,8 +47,7 @@ test "a tube stands on the slope that's found, and falls a hundredth of a degree
 
 // Its inside is so narrow that a little perfume is nowhere beyond the foot.
 test "a bottle that's worst when it's empty stands on the empty bottle's slope" {
-  sections: List<Section> = [Section { curve: :straight, height: 6000, diameter: 2000 }]
-  slices = Slices(Outline { wall: 800, base: 100, foot: 2000, sections })
+  slices = tube(wall: 800, base: 100, diameter: 2000, height: 6000)
   upward = (100.0 * 60.0 * 30.0 - 4.0 * 59.0 * 30.5) / (100.0 * 60.0 - 4.0 * 59.0)
   expected = (100.0 * (10.0 / upward).atan().to_degrees()).floor().to_int()
   expect steepest_slope(slices, 0.251).units == expected
@@ -61,8 +55,7 @@ test "a bottle that's worst when it's empty stands on the empty bottle's slope" 
 
 // This is that bottle again, with 20 g at 30 mm above its mouth. Masses are in milligrams.
 test "a cap's weight is at its center, measured from the mouth" {
-  sections: List<Section> = [Section { curve: :straight, height: 6000, diameter: 2000 }]
-  slices = Slices(Outline { wall: 800, base: 100, foot: 2000, sections })
+  slices = tube(wall: 800, base: 100, diameter: 2000, height: 6000)
   (outside, inside) = (2.5 * pi * 100.0 * 60.0, 2.5 * pi * 4.0 * 59.0)
   upward = (outside * 30.0 - inside * 30.5 + 20_000.0 * 90.0) / (outside - inside + 20_000.0)
   expected = (100.0 * (10.0 / upward).atan().to_degrees()).floor().to_int()
@@ -71,8 +64,9 @@ test "a cap's weight is at its center, measured from the mouth" {
 }
 
 test "a needle stands on no slope, and a coin on almost any" {
-  expect steepest_slope(tube(1, 1, 10_000), 0) == 0
-  expect steepest_slope(tube(1, units.max_length, 2), 1) == 89.99
+  needle = tube(wall: 100, base: 1, diameter: 1, height: 10_000)
+  coin = tube(wall: 100, base: 1, diameter: units.max_length, height: 2)
+  expect steepest_slope(needle, 0) == 0 and steepest_slope(coin, 1) == 89.99
 }
 
 test "no pool between two others has a moment above their ceiling, however jagged the inside is" (
