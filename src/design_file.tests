@@ -98,9 +98,10 @@ test "an outline needs a section, and a volume that can be added up" {
 }
 
 // Returns what's said of the flask with these lines after it.
-fn packing_complaint(lines: Str) -> Text { complaint("straight 12 15", "straight 12 15\n{lines}") }
+fn complaint_with(lines: Str) -> Text { complaint("straight 12 15", "straight 12 15\n{lines}") }
 
-test packing_complaint {
+// A carton has two lengths, and is given once.
+test complaint_with {
   "carton 10000 0.01"      => "accepted"
   "carton 90"              => "line 22: expected `carton HEIGHT WIDTH`"
   "carton 0 50"            => "line 22: a length has to be from 0.01 to 10000.00 mm"
@@ -108,58 +109,47 @@ test packing_complaint {
   "carton 9 5\ncarton 9 5" => "line 23: there can be only one `carton` line"
 }
 
-test "a cap's numbers are checked" {
-  (lines, said) = each(
-    ("cap 0.01 center 24 top 24", "accepted"),
-    ("cap 10000 center 0.01 top 10000", "accepted"),
-    ("cap 15 center 24.01 top 24", "line 22: a `center` can't be above its `top`"),
-    ("cap 15 center 0 top 24", "line 22: a length has to be from 0.01 to 10000.00 mm"),
-    ("cap 15 top 24 center 10", "line 22: expected `cap GRAMS center LENGTH top LENGTH`"),
-    (
-      "cap 1 center 1 top heel",
-      "line 22: `heel` isn't a length in whole hundredths of a millimeter",
-    ),
-    ("cap 1 center 1 top 1\ncap 1 center 1 top 1", "line 23: there can be only one `cap` line"),
-  )
-  expect packing_complaint(lines) == said
+// A cap's numbers are checked.
+test complaint_with {
+  "cap 0.01 center 24 top 24"                  => "accepted"
+  "cap 10000 center 0.01 top 10000"            => "accepted"
+  "cap 15 center 24.01 top 24"                 => "line 22: a `center` can't be above its `top`"
+  "cap 15 center 0 top 24"                     => "line 22: a length has to be from 0.01 to 10000.00 mm"
+  "cap 15 top 24 center 10"                    => "line 22: expected `cap GRAMS center LENGTH top LENGTH`"
+  "cap 1 center 1 top heel"                    => "line 22: `heel` isn't a length in whole hundredths of a millimeter"
+  "cap 1 center 1 top 1\ncap 1 center 1 top 1" => "line 23: there can be only one `cap` line"
 }
 
-test "a weight is from 0.01 to 10000 grams, to two places" {
-  weight = each("0", "-1", "10000.01", "1.005", "heel")
-  expect packing_complaint("cap {weight} center 1 top 1")
-    == "line 22: expected from 0.01 to 10000 grams, to at most two places"
+// A weight is from 0.01 to 10000 grams, to two places.
+test complaint_with {
+  "cap 0 center 1 top 1"        => "line 22: expected from 0.01 to 10000 grams, to at most two places"
+  "cap -1 center 1 top 1"       => "line 22: expected from 0.01 to 10000 grams, to at most two places"
+  "cap 10000.01 center 1 top 1" => "line 22: expected from 0.01 to 10000 grams, to at most two places"
+  "cap 1.005 center 1 top 1"    => "line 22: expected from 0.01 to 10000 grams, to at most two places"
+  "cap heel center 1 top 1"     => "line 22: expected from 0.01 to 10000 grams, to at most two places"
 }
 
-test "a pump's numbers are checked" {
-  pump = "pump 6 center 4 top 14 bore 9 depth 18"
-  (before, after, said) = each(
-    ("center 4", "center 14", "accepted"),
-    ("center 4", "center 14.01", "line 22: a `center` can't be above its `top`"),
-    ("pump 6", "pump 0", "line 22: expected from 0.01 to 10000 grams, to at most two places"),
-    ("bore 9", "bore 0", "line 22: a length has to be from 0.01 to 10000.00 mm"),
-    ("18", "body", "line 22: `body` isn't a length in whole hundredths of a millimeter"),
-    ("18", "18\n{pump}", "line 23: there can be only one `pump` line"),
-    (
-      " depth 18",
-      "",
-      "line 22: expected `pump GRAMS center LENGTH top LENGTH bore LENGTH depth LENGTH`",
-    ),
-  )
-  expect packing_complaint(pump.replace(before, after)) == said
+// A pump's numbers are checked.
+test complaint_with {
+  "pump 6 center 14 top 14 bore 9 depth 18"    => "accepted"
+  "pump 6 center 14.01 top 14 bore 9 depth 18" => "line 22: a `center` can't be above its `top`"
+  "pump 0 center 4 top 14 bore 9 depth 18"     => "line 22: expected from 0.01 to 10000 grams, to at most two places"
+  "pump 6 center 4 top 14 bore 0 depth 18"     => "line 22: a length has to be from 0.01 to 10000.00 mm"
+  "pump 6 center 4 top 14 bore 9 depth body"   => "line 22: `body` isn't a length in whole hundredths of a millimeter"
+  "pump 6 center 4 top 14 bore 9 depth 18\npump 6 center 4 top 14 bore 9 depth 18" => "line 23: there can be only one `pump` line"
+  "pump 6 center 4 top 14 bore 9"              => "line 22: expected `pump GRAMS center LENGTH top LENGTH bore LENGTH depth LENGTH`"
 }
 
-test "a unit is a length, and is given once" {
-  (lines, said) = each(
-    ("round 0.01", "accepted"),
-    ("round 0", "line 22: a length has to be from 0.01 to 10000.00 mm"),
-    ("round 10000.01", "line 22: a length has to be from 0.01 to 10000.00 mm"),
-    ("round 0.005", "line 22: `0.005` isn't a length in whole hundredths of a millimeter"),
-    ("round heel", "line 22: `heel` isn't a length in whole hundredths of a millimeter"),
-    ("round", "line 22: expected `round LENGTH`"),
-    ("round 0.5 1", "line 22: expected `round LENGTH`"),
-    ("round 1\nround 1", "line 23: there can be only one `round` line"),
-  )
-  expect packing_complaint(lines) == said
+// A unit is a length, and is given once.
+test complaint_with {
+  "round 0.01"       => "accepted"
+  "round 0"          => "line 22: a length has to be from 0.01 to 10000.00 mm"
+  "round 10000.01"   => "line 22: a length has to be from 0.01 to 10000.00 mm"
+  "round 0.005"      => "line 22: `0.005` isn't a length in whole hundredths of a millimeter"
+  "round heel"       => "line 22: `heel` isn't a length in whole hundredths of a millimeter"
+  "round"            => "line 22: expected `round LENGTH`"
+  "round 0.5 1"      => "line 22: expected `round LENGTH`"
+  "round 1\nround 1" => "line 23: there can be only one `round` line"
 }
 
 // Returns the start that a dimension gets, or what's wrong with it.
