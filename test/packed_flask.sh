@@ -1,35 +1,26 @@
 #!/bin/sh
 # Tunes the packed flask on real threads, and checks its history and the outline that's printed.
 set -eu
+. "$(dirname "$0")/tuning.inc"
 
-flask=$(dirname "$0")/../designs/packed_flask.txt
+flask=$designs/packed_flask.txt
 
 for workers in 1 4 256; do
-  "$PROGRAM" --workers "$workers" "$flask" > tuned
-
-  # Every shape in the history meets every limit, with less glass than the one before.
-  awk '
-    $1 ~ /^[0-9]+$/ {
-      misses = $9 < 53 || $10 < 9 || $11 > 90 || $12 > 50 || $13 < 25
-      if (misses || (glass && $14 >= glass)) { print "bad row: " $0; exit 1 }
-      glass = $14
-    }
-    END { if (!glass || glass >= 26628.39) { print "it did not improve on its start"; exit 1 } }
-  ' tuned
+  tune_and_measure_again "$flask" "$workers"
+  expect_every 'holds ml' 'cell >= 53'
+  expect_every 'bore mm' 'cell >= 9'
+  expect_every 'tall mm' 'cell <= 90'
+  expect_every 'wide mm' 'cell <= 50'
+  expect_every 'tilt' 'cell >= 25'
+  expect_glass_to_fall '< 26628.39'  # That's its start.
 
   # The outline goes into the carton under its cap of 24 mm, by its own printed numbers.
-  sed -n '/^wall /,/^$/p' tuned > outline
   awk '
     $1 == "foot" { wide = $2 }
     NF == 3 { tall += $2; if ($3 > wide) wide = $3 }
     END { printf "Packed, it is %.2f mm tall and %.2f mm wide,\n", tall + 24, wide }
   ' outline > size
   grep -qFf size tuned
-
-  grep -E '^(volume|headspace|tilt|pump|cap|carton) ' "$flask" | cat - outline > design
-  "$PROGRAM" design > measured
-  grep -E '^(It|Packed,) ' tuned > expected
-  grep -E '^(It|Packed,) ' measured | diff expected -
 done
 
 # It gets into the carton from a start that's too tall, and from one that's too wide in two places.
