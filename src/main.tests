@@ -71,6 +71,17 @@ test "it prints the history and the best outline" {
   expect run_bottle("-w 1 vial") == CommandResult { stdout: report }
 }
 
+const readme: Str = embed "../README.md"
+
+fn readme_block(label: Str) -> Str {
+  rest = readme.cut_text("```{label}\n").1 else panic("README.md has that block")
+  rest.cut_text("```").0
+}
+
+test "README.md's design gets the report that it shows" {
+  expect_report(readme_block("design"), exit_code: 0, report: readme_block("report"))
+}
+
 test "any number of workers finds the shortest vial, from either side" {
   workers = each("", "-w 2", "--workers 7")
   start = each("4.4", "4.6")
