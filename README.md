@@ -209,36 +209,40 @@ They take on trust that a shape's sizes are put into the outline, and that the n
 it are true of that outline. **So it's only tested that the printed bottle has the chosen sizes, holds
 its volume, takes its pump and stands on its slope.**
 
-These things are proved, in whatever order the results come.
+These things are proved, for results in any order, and one function at a time outside the search.
 - The best shape is replaced just when a result's measurements meet every limit and show less glass.
   Only the search's last shape is reported as best, and only if its measurements meet every limit.
 - Between shapes that are `too tall` or `too wide`, the search always moves to less measured overhang,
   and never to more.
-- Starts are rounded as described above. Every adjusted or fitted size is a multiple of your unit, and
-  each trial's sizes are within your ranges.
-- No shape is handed out twice, and each trial is a nudge of the current shape. Its one measurement
-  reaches the search unchanged, and the history keeps the start and each move, in order.
+- Rounding a start gives the nearest multiple in its range. Every adjusted or fitted size is a multiple
+  of your unit, and each trial's sizes are within your ranges.
+- No shape is handed out twice, and the search never returns to one that it has left. Each trial is a
+  nudge of the current shape, and its one measurement reaches the search unchanged. The history that
+  the search keeps is the start and each move, in order.
 - A step shrinks only for a failure in its own direction around the current shape, and then to half of
-  that nudge. A nudge falls short of its step only at the end of a range, or to pass over a tried shape.
-- A worker is told to wait or stop only when every nudge of one unit has been handed out, and to stop
-  only when every result is in.
-- A shape that meets the limits goes into its carton, and one that goes in has no overhang and is
-  never called too tall or too wide.
+  that nudge. A late failure leaves the steps and the queue alone. A nudge falls short of its step only
+  at the end of a range, or to pass over a shape that has been tried.
+- A worker is told to wait or stop only when every nudge of one unit has been handed out. It
+  waits only for a result that's still to come, and stops only when every result is in.
+- If a shape's measurements meet the limits, its outline goes into the carton. One that goes in is
+  never called too tall or too wide, and a shape has no overhang just when it goes in.
 - The bore and the narrowest opening that are found don't overstate the slices' by more than 1e-10 mm,
   given radii from 0 to 10 m.
 - A shape is tilted just when it meets the other limits, with your pump, your cap and up to your
-  volume. It's said to stand on a trial slope only if each level of perfume was checked with the cap on
-  and off, or ruled safe by an estimate. It's said to tip only if a level failed that check.
+  volume. It's said to stand on a trial slope only if each level of perfume from empty to filled was
+  checked with the cap on and off, or ruled safe by an estimate. It's said to tip only if a level that's
+  no higher than filled failed that check.
 
 Everything else is only tested, and that includes the following.
 - The measurements use floating point. They're compared with textbook solids, and to the last printed
   place with a plain model of small bottles. That model is sliced too, so the wall is also compared
-  with the drawn outline. Only tests cover the physics of tipping, its estimate, where empty and filled
-  lie, the printed tilt, the amount of overhang, and that a bore or an opening isn't understated.
+  with the drawn outline, to within a slice.
+- Only tests cover the physics of tipping, its estimate, where empty and filled lie, the printed tilt,
+  the amount of overhang, and that a bore or an opening isn't understated.
 - Tests check that a fitted size is the least that holds enough, and that the bottle is measured at it.
 - Tests check the first steps, their growth, and how misses rank where overhang doesn't decide.
-- Tests check that as many threads work as you asked for, that each trial is carried out, that waiting
-  workers are woken, that a slow trial holds up no other, and that the search ends.
+- Tests check that each trial is carried out, that waiting workers are woken, that a slow trial holds
+  up no other, and that the search ends. Where there's a /proc, they also count the busy threads.
 - Tests check the reading of a design, the report with its warnings, the `Still searching` lines and
   the exit code.
 
